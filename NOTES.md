@@ -1,0 +1,17 @@
+# Notes
+
+## Open questions about the spec
+- **What is the tolerance?** The spec gives none. It's 2% here, and a caller can choose another.
+- **Does a speed change fail or wait while bytes are being sent?** Here it waits, and the call doesn't block.
+- **Is a byte that's arriving also "leaving the wire"?** Here only bytes being sent hold up a speed change, since a peer that never pauses would hold it up for ever. The invented port finishes an arriving byte at the speed at which it began.
+- **How late is "late"?** Here it's measured in the bytes that arrive while the interrupt waits. The level is lowered if that left fewer than two of the sixteen places free.
+- **Are framing errors line errors?** The spec doesn't list them, but a byte with no stop bit isn't intact, so they're reported as parity errors are.
+
+## Rules that must always hold
+1. I get every byte that the port received intact, once and in order, however slowly I read.
+2. Every parity error, framing error, line break and loss is reported where it happened, and a spoiled byte is never passed off as a good one.
+3. A speed is refused exactly when no divisor matches it within tolerance. Otherwise I get the closest one.
+4. The speed never changes while a byte is still leaving the wire.
+5. Every byte that the driver accepts from me is sent once, in order, at the speed that I had asked for when I wrote it.
+6. After a late interrupt, the trigger level leaves room for that delay to happen again.
+7. I'm not interrupted for every byte of a stream, and the last bytes of a message are never left stuck in the port.
