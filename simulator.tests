@@ -1,0 +1,55 @@
+with Uart = Simulator.new()
+
+test "the port interrupts at the trigger level" {
+  Uart.write_trigger(3)
+  Uart.write_interrupts(uart.on_receive)
+  Uart.peer_sends("abc")
+  Uart.advance(29)
+  expect not Uart.is_interrupting()
+  Uart.advance(1)
+  expect Uart.is_interrupting() and Uart.read_status() == 3
+  expect Uart.read_data() == 0x1061 and not Uart.is_interrupting()
+}
+
+test "the port interrupts after a silence, until its queue is emptied" {
+  Uart.write_trigger(8)
+  Uart.write_interrupts(uart.on_receive)
+  Uart.peer_sends("a")
+  Uart.advance(49)
+  expect not Uart.is_interrupting()
+  Uart.advance(1)
+  expect Uart.is_interrupting()
+
+  Uart.peer_sends("b")
+  Uart.advance(10)
+  expect Uart.read_data() == 0x1061 and Uart.is_interrupting()
+  expect Uart.read_data() == 0x1062 and not Uart.is_interrupting()
+}
+
+test "an overrun is flagged on the last entry before it" {
+  Uart.peer_sends([u8(7); 18])
+  Uart.advance(180)
+  expect Uart.read_status() == 16 and Uart.read_data() == 0x1007
+  for _ in 0..14 { expect Uart.read_data() == 7 }
+  expect Uart.read_data() == 0x807
+  expect Uart.arrivals.count(arrival => arrival.was_lost) == 2
+}
+
+test "a byte is still being sent after the send queue is empty" {
+  Uart.write_line(12, :even)
+  Uart.write_interrupts(uart.on_send_done)
+  Uart.write_data('a')
+  expect Uart.read_status() == 0x100
+  Uart.advance(10)
+  expect Uart.read_status() == uart.status_shifting and not Uart.is_interrupting()
+  Uart.advance(1)
+  expect Uart.is_interrupting() and Uart.departures == [Departure { byte: 'a', divisor: 12 }]
+}
+
+test "time passes before an access that is stalled" {
+  Uart.peer_sends("ab")
+  Uart.stall_next_access(0)
+  Uart.stall_next_access(20)
+  expect Uart.read_status() == 0
+  expect Uart.read_status() == 2
+}
