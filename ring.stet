@@ -1,0 +1,53 @@
+// A queue of at most n items, which are stored in the record itself so that it never allocates.
+
+pub type Ring<T: Plain, n> { slots: [T; n], head: Size, pub readonly size: Size }
+  where head < n and size <= n
+
+// `filler` is what the unused slots start out holding.
+pub fn Ring.new(filler: T) -> Ring<T, n> {
+  require n > 0
+  claim result.items() == []
+
+  Ring { slots: [filler; n], head: 0, size: 0 }
+}
+
+// The items, oldest first.
+pub spec fn Ring.items(self) -> [T] {
+  claim result.size == @size
+
+  (@slots[@head..] + @slots[..@head])[..@size]
+}
+
+pub fn Ring.room(self) -> Size { n - @size }
+
+// Returns the item that has `at` others before it.
+pub fn Ring.item(self, at: Size) -> T {
+  require at < @size
+  claim result == @items()[at]
+
+  @slots[wrapped<n>(@head + at)]
+}
+
+pub fn Ring.push(edit self, item: T) {
+  require @size < n
+  claim @items() == (old self).items() + [item]
+
+  @slots[wrapped<n>(@head + @size)] = item
+  @size += 1
+}
+
+// Removes the oldest `count` items.
+pub fn Ring.discard(edit self, count: Size) {
+  require count <= @size
+  claim @items() == (old self).items()[count..]
+
+  @head = wrapped<n>(@head + count)
+  @size -= count
+}
+
+// This is `at % n` without a division, which a small processor may have to do in software.
+fn wrapped<n>(at: Size) -> Size {
+  require at < 2 * n
+
+  if at < n { at } else { at - n }
+}
