@@ -1,0 +1,164 @@
+// Holds the entries that were taken from the port, and gives them to the caller as runs of intact
+// bytes with the faults between them. An entry keeps its flags, so errors need no room of their own
+// and can't be separated from their bytes.
+
+import ./ring { Ring }
+import ./uart
+
+// A parity error or a framing error holds the spoiled byte as it was received.
+pub type FaultKind = parity_error(u8) | framing_error(u8) | line_break | overrun
+
+// `position` is the number of bytes, intact or spoiled, that were received before the fault.
+pub data Fault { position: Int, kind: FaultKind }
+
+// `bytes` holds the number of intact bytes that were put at the start of the caller's buffer.
+pub type Received = nothing | bytes(Size) | fault(Fault)
+
+pub type Inbox<n> {
+  entries: Ring<u16, n>,
+  pub readonly position: Int = 0,
+
+  // The last entry that was read had a loss after it, which hasn't been reported yet.
+  owes_overrun: Bool = false,
+}
+
+pub fn Inbox.new() -> Inbox<n> {
+  require n > 0
+  claim result.unread() == [] and result.position == 0
+
+  Inbox { entries: Ring<u16, n>.new(0) }
+}
+
+pub fn Inbox.room(self) -> Size { @entries.room() }
+
+pub fn Inbox.push(edit self, entry: u16) {
+  require @room() > 0
+  claim @unread() == (old self).unread() + events_in(entry)
+  claim @position == old @position and @room() == (old self).room() - 1
+
+  @entries.push(entry)
+}
+
+pub fn Inbox.read(edit self, edit buffer: [u8]) -> Received {
+  claim (old self).unread() == reported(result, buffer) + @unread()
+  claim (result is :nothing) == ((old self).unread() == [])
+  claim if result is :bytes(count) { count <= buffer.size and (count > 0 or buffer.is_empty()) }
+  claim if result is :fault(fault) { fault.position == old @position }
+  claim @position == old @position + bytes_in(result)
+
+  position = @position
+  if @owes_overrun {
+    @owes_overrun = false
+    return :fault(Fault { position, kind: :overrun })
+  }
+
+  if @entries.size == 0 { return :nothing }
+  entry = @entries.item(0)
+  if (entry & spoiled) == 0 { return :bytes(@read_run(edit buffer)) }
+
+  kind = fault_in(entry)
+  @entries.discard(1)
+  @owes_overrun = (entry & uart.entry_overrun) != 0
+  if kind is not :line_break { @position += 1 }
+  :fault(Fault { position, kind })
+}
+
+const spoiled = uart.entry_parity_error | uart.entry_framing_error | uart.entry_break
+
+// Moves intact bytes to the buffer, up to the next fault, and returns how many.
+fn Inbox.read_run(edit self, edit buffer: [u8]) -> Size {
+  proved require not @owes_overrun and @entries.size > 0 and (@entries.item(0) & spoiled) == 0
+  claim (old self).unread() == all_intact(buffer[..result]) + @unread()
+  claim result <= buffer.size and (result > 0 or buffer.is_empty())
+  claim @position == old @position + result
+
+  spec entries = @entries.items()
+  limit = min(buffer.size, @entries.size)
+  var count = 0, is_before_loss = false
+  while count < limit and not is_before_loss {
+    invariant 0 <= count <= limit
+    invariant events_of(entries[..count]) == all_intact(buffer[..count]) + owed(is_before_loss)
+    invariant count > 0 or not is_before_loss
+
+    entry = @entries.item(count)
+    if (entry & spoiled) != 0 { break }
+    spec before = buffer[..count]
+    buffer[count] = u8(entry & 0xff)
+    is_before_loss = (entry & uart.entry_overrun) != 0
+    count += 1
+    prove buffer[..count] == before + [u8(entry & 0xff)]
+    prove entries[..count] == entries[..count - 1] + [entry]
+    proof one_more_intact(entries[..count - 1], before, entry)
+  }
+
+  proof events_split(entries, count)
+  @entries.discard(count)
+  @owes_overrun = is_before_loss
+  @position += count
+  count
+}
+
+fn fault_in(entry: u16) -> FaultKind {
+  if (entry & uart.entry_break) != 0 { return :line_break }
+  byte = u8(entry & 0xff)
+  if (entry & uart.entry_framing_error) != 0 { :framing_error(byte) } else { :parity_error(byte) }
+}
+
+// The claims describe all that's received as one list of events.
+pub type Event = intact(u8) | fault(FaultKind)
+
+// What an entry means, by the data sheet.
+pub spec fn events_in(entry: u16) -> [Event] {
+  byte = u8(entry & 0xff)
+  event: Event = if (entry & uart.entry_break) != 0 {
+    :fault(:line_break)
+  } else if (entry & uart.entry_framing_error) != 0 {
+    :fault(:framing_error(byte))
+  } else if (entry & uart.entry_parity_error) != 0 {
+    :fault(:parity_error(byte))
+  } else {
+    :intact(byte)
+  }
+
+  if (entry & uart.entry_overrun) != 0 { [event, :fault(:overrun)] } else { [event] }
+}
+
+pub spec fn events_of(entries: [u16]) -> [Event] { entries.flat_map(entry => events_in(entry)) }
+
+// What the caller has yet to be told.
+pub spec fn Inbox.unread(self) -> [Event] { owed(@owes_overrun) + events_of(@entries.items()) }
+
+spec fn owed(owes_overrun: Bool) -> [Event] {
+  if owes_overrun { [:fault(:overrun)] } else { [] }
+}
+
+spec fn all_intact(bytes: [u8]) -> [Event] { bytes.map(byte => Event.intact(byte)) }
+
+// What one read told the caller.
+pub spec fn reported(received: Received, buffer: [u8]) -> [Event] {
+  match received {
+    :nothing => []
+    :bytes(count) => all_intact(buffer[..min(count, buffer.size)])
+    :fault(fault) => [:fault(fault.kind)]
+  }
+}
+
+// How many positions that took up.
+pub spec fn bytes_in(received: Received) -> Int {
+  match received {
+    :nothing => 0
+    :bytes(count) => count
+    :fault(fault) => if fault.kind is :line_break | :overrun { 0 } else { 1 }
+  }
+}
+
+proof fn one_more_intact(entries: [u16], bytes: [u8], entry: u16) {
+  require events_of(entries) == all_intact(bytes), (entry & spoiled) == 0
+  claim events_of(entries + [entry])
+    == all_intact(bytes + [u8(entry & 0xff)]) + owed((entry & uart.entry_overrun) != 0)
+}
+
+proof fn events_split(entries: [u16], at: Int) {
+  require 0 <= at <= entries.size
+  claim events_of(entries) == events_of(entries[..at]) + events_of(entries[at..])
+}
