@@ -1,0 +1,96 @@
+// An interrupt-driven driver for the serial port that uart.stet describes. It never allocates and
+// never waits.
+
+pub module
+
+import ./divisor { Divisor }
+import ./inbox { bytes_in, reported }
+import ./receiver { Receiver, taken_from_port }
+import ./uart { Parity, Uart }
+
+pub type Hertz = divisor.Hertz
+pub type Tolerance = divisor.Tolerance
+pub type Received = inbox.Received
+pub type Fault = inbox.Fault
+pub type FaultKind = inbox.FaultKind
+pub type Event = inbox.Event
+
+// The default tolerance is 2%, which leaves the peer as much again before bits are misread.
+pub data Settings { clock_hz: Hertz, parity: Parity = :no_parity, tolerance: Tolerance = 200 }
+
+pub data UnreachableSpeed { baud: u32 }
+
+UnreachableSpeed is Shown {
+  fn text(self) -> Text { "no divisor gives {@baud} baud within tolerance" }
+}
+
+// A driver with room for n received bytes. It's unique, since a copy would deliver them again.
+//
+// One call has to finish before the next begins, so mask the port's interrupt in the processor
+// around the calls that are made outside its handler.
+pub unique type Driver<n> {
+  receiver: Receiver<n>,
+
+  // What the interrupt register holds, which saves writing it when nothing has changed.
+  causes: u8 = 0,
+}
+
+// Takes over the port. Whatever it has already received is kept, and will be delivered.
+pub fn Driver.open(settings: Settings, baud: u32) -> Driver<n> fails UnreachableSpeed uses Uart {
+  // Otherwise one interrupt could bring more than an empty buffer holds.
+  require n >= uart.queue_size
+  claim if succeeds { result.unread() == [] and result.position() == 0 }
+  claim Uart.read_data never called
+
+  Uart.write_line(divisor_for(settings, baud), settings.parity)
+  var driver = Driver { receiver: Receiver<n>.open() }
+  driver.causes = driver.needed_causes()
+  Uart.write_interrupts(driver.causes)
+  driver
+}
+
+// Call this from the port's interrupt handler. A call with nothing to do is harmless.
+pub fn Driver.on_interrupt(edit self) uses Uart {
+  claim @unread() == (old self).unread() + taken_from_port()
+  claim @position() == (old self).position()
+
+  @receiver.serve(Uart.read_status())
+  @update_causes()
+}
+
+// Returns what comes next: a run of intact bytes, which it puts in `buffer`, or else one fault.
+// Call it until it returns `:nothing`.
+pub fn Driver.read(edit self, edit buffer: [u8]) -> Received uses Uart {
+  claim (old self).unread() == reported(result, buffer) + @unread()
+  claim (result is :nothing) == ((old self).unread() == [])
+  claim if result is :bytes(count) { count <= buffer.size and (count > 0 or buffer.is_empty()) }
+  claim if result is :fault(fault) { fault.position == (old self).position() }
+  claim @position() == (old self).position() + bytes_in(result)
+  claim Uart.read_data never called
+
+  received = @receiver.read(edit buffer)
+  @update_causes()
+  received
+}
+
+// The position of the next byte to be read, counting intact and spoiled bytes from 0.
+pub fn Driver.position(self) -> Int { @receiver.inbox.position }
+
+// The bytes and faults that have been taken from the port, and not yet read.
+pub spec fn Driver.unread(self) -> [Event] { @receiver.inbox.unread() }
+
+fn divisor_for(settings: Settings, baud: u32) -> Divisor {
+  divisor.choose(settings.clock_hz, baud, settings.tolerance) else fail UnreachableSpeed { baud }
+}
+
+fn Driver.needed_causes(self) -> u8 {
+  if @receiver.is_paused { 0 } else { uart.on_receive }
+}
+
+fn Driver.update_causes(edit self) {
+  causes = @needed_causes()
+  if causes != @causes {
+    Uart.write_interrupts(causes)
+    @causes = causes
+  }
+}

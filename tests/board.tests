@@ -1,0 +1,108 @@
+// A board for the tests: a driver, a simulated port, and a processor that may be slow to respond.
+
+import serialport { Driver, Event, Settings }
+import ../simulator { Simulator }
+import ../uart { Uart }
+
+pub const settings = Settings { clock_hz: 1_843_200 }
+pub const buffer_size = 32
+
+// One byte or fault, and its position.
+pub data Report { position: Int, event: Event }
+
+pub type Board {
+  pub uart: Simulator,
+  pub driver: Driver<buffer_size>,
+
+  // How many bits' time an interrupt waits before it's served.
+  pub latency: Size = 0,
+  pub interrupts: Int = 0,
+  pub reports: List<Report> = [],
+  waited: Int = 0,
+}
+
+pub fn Board.new() -> Board { Board.with_port(Simulator.new()) }
+
+pub fn Board.with_port(take port: Simulator) -> Board {
+  var simulator = port
+  driver = with Uart = edit simulator {
+    Driver<buffer_size>.open(settings, 115_200) catch _ { panic("the clock divides exactly") }
+  }
+
+  Board { uart: simulator, driver }
+}
+
+// Serves interrupts for a time, in which the application does nothing.
+pub fn Board.run(edit self, bits: Size) {
+  for _ in 0..bits {
+    @uart.advance(1)
+    @waited = if @uart.is_interrupting() { @waited + 1 } else { 0 }
+    if @waited > @latency { @interrupt() }
+  }
+}
+
+pub fn Board.interrupt(edit self) {
+  with Uart = edit @uart { @driver.on_interrupt() }
+  @interrupts += 1
+  @waited = 0
+}
+
+// Reads once into a buffer of that size, and returns false if there was nothing to read.
+pub fn Board.read(edit self, size: Size) -> Bool {
+  var buffer = List.filled(size, u8(0))
+  position = @driver.position()
+  received = with Uart = edit @uart { @driver.read(edit buffer) }
+  match received {
+    :nothing => return false
+    :bytes(count) => for at, byte in buffer[..count] {
+      @reports.push(Report { position: position + at, event: :intact(byte) })
+    }
+    :fault(fault) => @reports.push(Report { position: fault.position, event: :fault(fault.kind) })
+  }
+
+  true
+}
+
+// Runs with an application that keeps up, until all the traffic has been dealt with.
+pub fn Board.settle(edit self) {
+  for _ in 0..1_000_000 {
+    while @read(buffer_size) {}
+    if @uart.is_quiet() and not @uart.is_interrupting() { return }
+    @run(1)
+  }
+
+  panic("something is stuck in the port")
+}
+
+// What the driver should have reported, worked out from what happened on the wire.
+pub fn Board.expected_reports(self) -> List<Report> {
+  var reports = List<Report>(), position = 0, is_in_gap = false
+  for arrival in @uart.arrivals {
+    if arrival.was_lost {
+      if not is_in_gap { reports.push(Report { position, event: :fault(:overrun) }) }
+    } else {
+      event: Event = match arrival.frame {
+        :byte(byte) => :intact(byte)
+        :bad_parity(byte) => :fault(:parity_error(byte))
+        :bad_stop_bit(byte) => :fault(:framing_error(byte))
+        :line_break => :fault(:line_break)
+      }
+
+      reports.push(Report { position, event })
+      if arrival.frame is not :line_break { position += 1 }
+    }
+
+    is_in_gap = arrival.was_lost
+  }
+
+  reports
+}
+
+pub fn Board.bytes_read(self) -> List<u8> {
+  @reports.filter_map(report => if report.event is :intact(byte) { some(byte) } else { none })
+}
+
+pub fn Board.faults(self) -> List<Report> { @reports.filter(report => report.event is :fault(_)) }
+
+// 0, 1, 2 and so on, so that a byte that's out of place is noticed.
+pub fn counting(size: Size) -> List<u8> { List.filled_by(size, at => u8.wrap(at)) }

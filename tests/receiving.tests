@@ -1,0 +1,84 @@
+import serialport { Driver, Settings, UnreachableSpeed }
+import ../simulator { Simulator }
+import ../uart { Uart }
+import ./board { Board, Report, counting, settings }
+
+test "opening sets the speed and the parity" with Uart = Simulator.new() {
+  _ = Driver<16>.open(Settings { ..settings, parity: :odd }, 9600)
+  expect Uart.divisor == 12 and Uart.parity == :odd
+}
+
+test "opening at an unreachable speed leaves the port alone" with Uart = Simulator.new() {
+  expect Driver<16>.open(settings, 56_000) fails UnreachableSpeed { baud: 56_000 }
+  expect Uart.accesses == 0
+}
+
+test "a message of any length arrives whole" {
+  message = counting(each(1..70))
+  var board = Board.new()
+  board.uart.peer_sends(message)
+  board.settle()
+  expect board.bytes_read() == message and board.faults() == []
+}
+
+test "bytes that arrived before the driver was opened are delivered" {
+  var port = Simulator.new()
+  port.peer_sends("early")
+  port.advance(100)
+  var board = Board.with_port(port)
+  board.settle()
+  expect board.bytes_read() == "early".bytes
+}
+
+test "each line error is tied to its byte" {
+  var board = Board.new()
+  board.uart.peer_sends("ab")
+  board.uart.peer_sends_frame(:bad_parity('c'))
+  board.uart.peer_sends_frame(:line_break)
+  board.uart.peer_sends("d")
+  board.uart.peer_sends_frame(:bad_stop_bit('e'))
+  board.settle()
+  expect board.bytes_read() == "abd".bytes
+  expect board.faults() == [
+    Report { position: 2, event: :fault(:parity_error('c')) },
+    Report { position: 3, event: :fault(:line_break) },
+    Report { position: 4, event: :fault(:framing_error('e')) },
+  ]
+}
+
+test "a loss at the very end of the traffic is marked" {
+  var board = Board.new()
+  board.uart.peer_sends(counting(20))
+  board.uart.advance(200)
+  board.settle()
+  expect board.bytes_read() == counting(16)
+  expect board.faults() == [Report { position: 16, event: :fault(:overrun) }]
+}
+
+test "a loss in the middle of the handler is marked where it happened" {
+  // The handler is held up after it has read the status and this many entries.
+  taken = each(0..14)
+  var board = Board.new()
+  board.uart.peer_sends(counting(50))
+  board.uart.advance(140)
+  for _ in 0..=taken { board.uart.stall_next_access(0) }
+  board.uart.stall_next_access(200)
+  board.interrupt()
+  board.settle()
+  expect board.faults() == [Report { position: 16 + taken, event: :fault(:overrun) }]
+  expect board.bytes_read() == counting(16 + taken) + counting(50)[34..]
+}
+
+test "a caller that stops reading loses nothing until both buffers are full" {
+  var board = Board.new()
+  board.uart.peer_sends(counting(60))
+  board.run(1000)
+
+  // An interrupt that stayed on would starve the caller.
+  expect not board.uart.is_interrupting()
+
+  board.uart.peer_sends("z")
+  board.settle()
+  expect board.bytes_read() == counting(48) + ['z']
+  expect board.faults() == [Report { position: 48, event: :fault(:overrun) }]
+}
