@@ -11,7 +11,7 @@ pub type Receiver<n> {
 
   // Entries were left in the port for lack of room. Its interrupt has to be off until the caller
   // makes some, or the handler would run again and again, and the caller never would.
-  pub readonly is_paused: Bool = false,
+  is_paused: Bool = false,
 }
 
 const trigger_level = 8
@@ -22,6 +22,11 @@ pub fn Receiver.open() -> Receiver<n> {
 
   Uart.write_trigger(trigger_level)
   Receiver { inbox: Inbox<n>.new() }
+}
+
+// The interrupts that the receiver is waiting for.
+pub fn Receiver.needed_causes(self) -> u8 {
+  if @is_paused { 0 } else { uart.on_receive }
 }
 
 pub fn Receiver.serve(edit self, status: u16) {

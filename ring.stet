@@ -36,6 +36,18 @@ pub fn Ring.push(edit self, item: T) {
   @size += 1
 }
 
+pub fn Ring.extend(edit self, items: [T]) {
+  require items.size <= @room()
+  claim @items() == (old self).items() + items
+
+  // They go in as two blocks: up to the end of the slots, and then from their start.
+  tail = wrapped<n>(@head + @size)
+  first = min(items.size, n - tail)
+  @slots[tail..tail + first].copy_from(items[..first])
+  @slots[..items.size - first].copy_from(items[first..])
+  @size += items.size
+}
+
 // Removes the oldest `count` items.
 pub fn Ring.discard(edit self, count: Size) {
   require count <= @size

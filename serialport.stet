@@ -6,6 +6,7 @@ pub module
 import ./divisor { Divisor }
 import ./inbox { bytes_in, reported }
 import ./receiver { Receiver, taken_from_port }
+import ./sender { Sender, given_to_port }
 import ./uart { Parity, Uart }
 
 pub type Hertz = divisor.Hertz
@@ -24,26 +25,31 @@ UnreachableSpeed is Shown {
   fn text(self) -> Text { "no divisor gives {@baud} baud within tolerance" }
 }
 
-// A driver with room for n received bytes. It's unique, since a copy would deliver them again.
+// A driver, with the sizes of its two buffers. It's unique, since a copy would repeat their bytes.
 //
 // One call has to finish before the next begins, so mask the port's interrupt in the processor
 // around the calls that are made outside its handler.
-pub unique type Driver<n> {
-  receiver: Receiver<n>,
+pub unique type Driver<receive_size, send_size> {
+  receiver: Receiver<receive_size>,
+  sender: Sender<send_size>,
 
   // What the interrupt register holds, which saves writing it when nothing has changed.
   causes: u8 = 0,
 }
 
 // Takes over the port. Whatever it has already received is kept, and will be delivered.
-pub fn Driver.open(settings: Settings, baud: u32) -> Driver<n> fails UnreachableSpeed uses Uart {
-  // Otherwise one interrupt could bring more than an empty buffer holds.
-  require n >= uart.queue_size
-  claim if succeeds { result.unread() == [] and result.position() == 0 }
-  claim Uart.read_data never called
+pub fn Driver.open(settings: Settings, baud: u32) -> Driver<receive_size, send_size>
+    fails UnreachableSpeed uses Uart {
+  // One interrupt can move a whole hardware queue, so an empty buffer has to have room for that.
+  require receive_size >= uart.queue_size, send_size >= uart.queue_size
+  claim if succeeds {
+    result.unread() == [] and result.position() == 0 and result.unsent() == []
+  }
+
+  claim Uart.read_data never called and Uart.write_data never called
 
   Uart.write_line(divisor_for(settings, baud), settings.parity)
-  var driver = Driver { receiver: Receiver<n>.open() }
+  var driver = Driver { receiver: Receiver<receive_size>.open(), sender: Sender<send_size>.new() }
   driver.causes = driver.needed_causes()
   Uart.write_interrupts(driver.causes)
   driver
@@ -53,8 +59,11 @@ pub fn Driver.open(settings: Settings, baud: u32) -> Driver<n> fails Unreachable
 pub fn Driver.on_interrupt(edit self) uses Uart {
   claim @unread() == (old self).unread() + taken_from_port()
   claim @position() == (old self).position()
+  claim given_to_port() + @unsent() == (old self).unsent()
 
-  @receiver.serve(Uart.read_status())
+  status = Uart.read_status()
+  @receiver.serve(status)
+  @sender.serve(status)
   @update_causes()
 }
 
@@ -66,12 +75,27 @@ pub fn Driver.read(edit self, edit buffer: [u8]) -> Received uses Uart {
   claim if result is :bytes(count) { count <= buffer.size and (count > 0 or buffer.is_empty()) }
   claim if result is :fault(fault) { fault.position == (old self).position() }
   claim @position() == (old self).position() + bytes_in(result)
-  claim Uart.read_data never called
+  claim Uart.read_data never called and Uart.write_data never called
+  claim @unsent() == (old self).unsent()
 
   received = @receiver.read(edit buffer)
   @update_causes()
   received
 }
+
+// Accepts as many of the bytes as there's room for, and returns how many that was.
+pub fn Driver.write(edit self, bytes: [u8]) -> Size uses Uart {
+  claim result == min(bytes.size, (old self).send_room())
+  claim given_to_port() + @unsent() == (old self).unsent() + bytes[..result]
+  claim Uart.read_data never called and identical(@receiver, old @receiver)
+
+  count = @sender.write(bytes)
+  @update_causes()
+  count
+}
+
+// How many bytes `write` would accept now.
+pub fn Driver.send_room(self) -> Size { @sender.room() }
 
 // The position of the next byte to be read, counting intact and spoiled bytes from 0.
 pub fn Driver.position(self) -> Int { @receiver.inbox.position }
@@ -79,13 +103,14 @@ pub fn Driver.position(self) -> Int { @receiver.inbox.position }
 // The bytes and faults that have been taken from the port, and not yet read.
 pub spec fn Driver.unread(self) -> [Event] { @receiver.inbox.unread() }
 
+// The bytes that `write` has accepted, and that haven't yet been given to the port.
+pub spec fn Driver.unsent(self) -> [u8] { @sender.unsent() }
+
 fn divisor_for(settings: Settings, baud: u32) -> Divisor {
   divisor.choose(settings.clock_hz, baud, settings.tolerance) else fail UnreachableSpeed { baud }
 }
 
-fn Driver.needed_causes(self) -> u8 {
-  if @receiver.is_paused { 0 } else { uart.on_receive }
-}
+fn Driver.needed_causes(self) -> u8 { @receiver.needed_causes() | @sender.needed_causes() }
 
 fn Driver.update_causes(edit self) {
   causes = @needed_causes()

@@ -12,11 +12,12 @@ pub data Report { position: Int, event: Event }
 
 pub type Board {
   pub uart: Simulator,
-  pub driver: Driver<buffer_size>,
+  pub driver: Driver<buffer_size, buffer_size>,
 
   // How many bits' time an interrupt waits before it's served.
   pub latency: Size = 0,
   pub interrupts: Int = 0,
+  pub elapsed_bits: Int = 0,
   pub reports: List<Report> = [],
   waited: Int = 0,
 }
@@ -26,7 +27,9 @@ pub fn Board.new() -> Board { Board.with_port(Simulator.new()) }
 pub fn Board.with_port(take port: Simulator) -> Board {
   var simulator = port
   driver = with Uart = edit simulator {
-    Driver<buffer_size>.open(settings, 115_200) catch _ { panic("the clock divides exactly") }
+    Driver<buffer_size, buffer_size>.open(settings, 115_200) catch _ {
+      panic("the clock divides exactly")
+    }
   }
 
   Board { uart: simulator, driver }
@@ -36,6 +39,7 @@ pub fn Board.with_port(take port: Simulator) -> Board {
 pub fn Board.run(edit self, bits: Size) {
   for _ in 0..bits {
     @uart.advance(1)
+    @elapsed_bits += 1
     @waited = if @uart.is_interrupting() { @waited + 1 } else { 0 }
     if @waited > @latency { @interrupt() }
   }
@@ -61,6 +65,19 @@ pub fn Board.read(edit self, size: Size) -> Bool {
   }
 
   true
+}
+
+pub fn Board.write(edit self, bytes: [u8]) -> Size {
+  with Uart = edit @uart { @driver.write(bytes) }
+}
+
+// Writes all of the bytes, waiting for room if it has to.
+pub fn Board.write_all(edit self, bytes: [u8]) {
+  var written = @write(bytes)
+  while written < bytes.size {
+    @run(1)
+    written += @write(bytes[written..])
+  }
 }
 
 // Runs with an application that keeps up, until all the traffic has been dealt with.
@@ -101,6 +118,8 @@ pub fn Board.expected_reports(self) -> List<Report> {
 pub fn Board.bytes_read(self) -> List<u8> {
   @reports.filter_map(report => if report.event is :intact(byte) { some(byte) } else { none })
 }
+
+pub fn Board.bytes_sent(self) -> List<u8> { @uart.departures.map(departure => departure.byte) }
 
 pub fn Board.faults(self) -> List<Report> { @reports.filter(report => report.event is :fault(_)) }
 

@@ -4,12 +4,12 @@ import ../uart { Uart }
 import ./board { Board, Report, counting, settings }
 
 test "opening sets the speed and the parity" with Uart = Simulator.new() {
-  _ = Driver<16>.open(Settings { ..settings, parity: :odd }, 9600)
+  _ = Driver<16, 16>.open(Settings { ..settings, parity: :odd }, 9600)
   expect Uart.divisor == 12 and Uart.parity == :odd
 }
 
 test "opening at an unreachable speed leaves the port alone" with Uart = Simulator.new() {
-  expect Driver<16>.open(settings, 56_000) fails UnreachableSpeed { baud: 56_000 }
+  expect Driver<16, 16>.open(settings, 56_000) fails UnreachableSpeed { baud: 56_000 }
   expect Uart.accesses == 0
 }
 
