@@ -55,7 +55,7 @@ spec fn is_as_close(clock_hz: Int, baud: Int, divisor: Int, other: Int) -> Bool 
   scaled_error(clock_hz, baud, divisor) * other <= scaled_error(clock_hz, baud, other) * divisor
 }
 
-spec fn is_closest(clock_hz: Int, baud: Int, divisor: Int) -> Bool {
+pub spec fn is_closest(clock_hz: Int, baud: Int, divisor: Int) -> Bool {
   every other in 1..=65_535 { is_as_close(clock_hz, baud, divisor, other) }
 }
 

@@ -1,23 +1,35 @@
-// Keeps the port's send queue supplied with the caller's bytes.
+// Keeps the port's send queue supplied with the caller's bytes, and changes speed between them.
 
 import ./ring { Ring }
-import ./uart { Uart }
+import ./uart { Divisor, Parity, Uart }
 
-pub type Sender<n> { outbox: Ring<u8, n> }
+pub type Sender<n> {
+  outbox: Ring<u8, n>,
+  parity: Parity,
 
-pub fn Sender.new() -> Sender<n> {
+  // The speed to change to, once all that was accepted before it has been sent.
+  pub readonly next_divisor: Divisor? = none,
+}
+
+pub fn Sender.new(parity: Parity) -> Sender<n> {
   require n > 0
   claim result.unsent() == []
 
-  Sender { outbox: Ring<u8, n>.new(0) }
+  Sender { outbox: Ring<u8, n>.new(0), parity }
 }
 
-pub fn Sender.room(self) -> Size { @outbox.room() }
+// There's none while a speed change is waiting, since new bytes would go out at the old speed.
+pub fn Sender.room(self) -> Size {
+  if @next_divisor is none { @outbox.room() } else { 0 }
+}
 
 // The interrupts that the sender is waiting for.
 pub fn Sender.needed_causes(self) -> u8 {
-  if @outbox.size > 0 { uart.on_send_room } else { 0 }
+  if @outbox.size > 0 { return uart.on_send_room }
+  if @next_divisor is none { 0 } else { uart.on_send_done }
 }
+
+pub fn Sender.request_speed(edit self, divisor: Divisor) { @next_divisor = divisor }
 
 pub fn Sender.write(edit self, bytes: [u8]) -> Size {
   claim result == min(bytes.size, (old self).room())
@@ -29,12 +41,23 @@ pub fn Sender.write(edit self, bytes: [u8]) -> Size {
   // If bytes were already waiting, an interrupt is on its way. Otherwise this saves one.
   was_empty = @outbox.size == 0
   @outbox.extend(bytes[..count])
-  if was_empty { @serve(Uart.read_status()) }
+  if was_empty { @refill(Uart.read_status()) }
   count
 }
 
 // `status` may be out of date, as long as nothing has been sent since it was read.
 pub fn Sender.serve(edit self, status: u16) {
+  require uart.unsent_count(status) <= uart.queue_size
+
+  if @outbox.size > 0 {
+    @refill(status)
+  } else if @next_divisor is some(divisor) and uart.is_done_sending(status) {
+    Uart.write_line(divisor, @parity)
+    @next_divisor = none
+  }
+}
+
+fn Sender.refill(edit self, status: u16) {
   require uart.unsent_count(status) <= uart.queue_size
   claim given_to_port() + @unsent() == (old self).unsent()
 

@@ -9,6 +9,9 @@ import ./receiver { Receiver, taken_from_port }
 import ./sender { Sender, given_to_port }
 import ./uart { Parity, Uart }
 
+// Each of these claims that it only changes speed when the wire is idle.
+claim never uses Uart.write_line except [Driver.open, Driver.on_interrupt, Driver.set_speed]
+
 pub type Hertz = divisor.Hertz
 pub type Tolerance = divisor.Tolerance
 pub type Received = inbox.Received
@@ -30,6 +33,7 @@ UnreachableSpeed is Shown {
 // One call has to finish before the next begins, so mask the port's interrupt in the processor
 // around the calls that are made outside its handler.
 pub unique type Driver<receive_size, send_size> {
+  settings: Settings,
   receiver: Receiver<receive_size>,
   sender: Sender<send_size>,
 
@@ -37,7 +41,8 @@ pub unique type Driver<receive_size, send_size> {
   causes: u8 = 0,
 }
 
-// Takes over the port. Whatever it has already received is kept, and will be delivered.
+// Takes over the port. Whatever it has already received will be delivered, and whatever it's still
+// sending, as a boot loader may have left it, is finished before the speed is set.
 pub fn Driver.open(settings: Settings, baud: u32) -> Driver<receive_size, send_size>
     fails UnreachableSpeed uses Uart {
   // One interrupt can move a whole hardware queue, so an empty buffer has to have room for that.
@@ -47,9 +52,19 @@ pub fn Driver.open(settings: Settings, baud: u32) -> Driver<receive_size, send_s
   }
 
   claim Uart.read_data never called and Uart.write_data never called
+  claim fails == not is_reachable(settings, baud)
+  claim if succeeds { is_best(settings, baud, result.requested_divisor()) }
+  claim before Uart.write_line(chosen, _) { is_wire_idle() and is_best(settings, baud, chosen) }
 
-  Uart.write_line(divisor_for(settings, baud), settings.parity)
-  var driver = Driver { receiver: Receiver<receive_size>.open(), sender: Sender<send_size>.new() }
+  chosen = divisor_for(settings, baud)
+  var driver = Driver {
+    settings,
+    receiver: Receiver<receive_size>.open(),
+    sender: Sender<send_size>.new(settings.parity),
+  }
+
+  driver.sender.request_speed(chosen)
+  driver.sender.serve(Uart.read_status())
   driver.causes = driver.needed_causes()
   Uart.write_interrupts(driver.causes)
   driver
@@ -60,6 +75,10 @@ pub fn Driver.on_interrupt(edit self) uses Uart {
   claim @unread() == (old self).unread() + taken_from_port()
   claim @position() == (old self).position()
   claim given_to_port() + @unsent() == (old self).unsent()
+  claim @requested_divisor() == old @sender.next_divisor
+  claim before Uart.write_line(chosen, _) {
+    is_wire_idle() and (old self).unsent() == [] and chosen == old @sender.next_divisor
+  }
 
   status = Uart.read_status()
   @receiver.serve(status)
@@ -76,7 +95,7 @@ pub fn Driver.read(edit self, edit buffer: [u8]) -> Received uses Uart {
   claim if result is :fault(fault) { fault.position == (old self).position() }
   claim @position() == (old self).position() + bytes_in(result)
   claim Uart.read_data never called and Uart.write_data never called
-  claim @unsent() == (old self).unsent()
+  claim identical(@sender, old @sender)
 
   received = @receiver.read(edit buffer)
   @update_causes()
@@ -88,11 +107,35 @@ pub fn Driver.write(edit self, bytes: [u8]) -> Size uses Uart {
   claim result == min(bytes.size, (old self).send_room())
   claim given_to_port() + @unsent() == (old self).unsent() + bytes[..result]
   claim Uart.read_data never called and identical(@receiver, old @receiver)
+  claim if (old self).is_changing_speed() { result == 0 }
+  claim @sender.next_divisor == old @sender.next_divisor
 
   count = @sender.write(bytes)
   @update_causes()
   count
 }
+
+// Changes to the closest speed that the clock allows. Bytes that have already been accepted are
+// sent at the old speed first, and `write` accepts no more until they have been. If an earlier
+// change is still waiting, this one replaces it.
+pub fn Driver.set_speed(edit self, baud: u32) fails UnreachableSpeed uses Uart {
+  claim fails == not is_reachable(@settings, baud)
+  claim if fails { identical(self, old self) and Uart.write_line never called }
+  claim if succeeds { is_best(@settings, baud, @requested_divisor()) }
+  claim before Uart.write_line(chosen, _) {
+    is_wire_idle() and (old self).unsent() == [] and is_best(old @settings, baud, chosen)
+  }
+
+  claim given_to_port() + @unsent() == (old self).unsent()
+  claim Uart.read_data never called and @unread() == (old self).unread()
+  claim @position() == (old self).position()
+
+  @sender.request_speed(divisor_for(@settings, baud))
+  @sender.serve(Uart.read_status())
+  @update_causes()
+}
+
+pub fn Driver.is_changing_speed(self) -> Bool { @sender.next_divisor is not none }
 
 // How many bytes `write` would accept now.
 pub fn Driver.send_room(self) -> Size { @sender.room() }
@@ -105,6 +148,29 @@ pub spec fn Driver.unread(self) -> [Event] { @receiver.inbox.unread() }
 
 // The bytes that `write` has accepted, and that haven't yet been given to the port.
 pub spec fn Driver.unsent(self) -> [u8] { @sender.unsent() }
+
+// The port has said that nothing is queued (bits 8 to 12) or on the wire (bit 13), and it has been
+// given nothing since.
+spec fn is_wire_idle() -> Bool {
+  last Uart.read_status returned status and (status & 0x3f00) == 0 and not Uart.write_data called
+}
+
+// The divisor that's waiting to be set, or else the one that this call has set.
+spec fn Driver.requested_divisor(self) -> Divisor? {
+  @sender.next_divisor else Uart.write_line.calls.last().map(call => call.args.divisor)
+}
+
+spec fn is_reachable(settings: Settings, baud: u32) -> Bool {
+  any candidate in 1..=65_535 {
+    divisor.matches(settings.clock_hz, baud, settings.tolerance, candidate)
+  }
+}
+
+spec fn is_best(settings: Settings, baud: u32, chosen: Divisor?) -> Bool {
+  chosen is some(value)
+    and divisor.matches(settings.clock_hz, baud, settings.tolerance, value)
+    and divisor.is_closest(settings.clock_hz, baud, value)
+}
 
 fn divisor_for(settings: Settings, baud: u32) -> Divisor {
   divisor.choose(settings.clock_hz, baud, settings.tolerance) else fail UnreachableSpeed { baud }

@@ -74,3 +74,8 @@ pub const on_send_done: u8 = 1 << 2
 pub fn received_count(status: u16) -> Int { status & 0x1f }
 
 pub fn unsent_count(status: u16) -> Int { (status >> 8) & 0x1f }
+
+// An empty send queue isn't enough, since its last byte takes a frame's time to leave.
+pub fn is_done_sending(status: u16) -> Bool {
+  unsent_count(status) == 0 and (status & status_shifting) == 0
+}

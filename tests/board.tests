@@ -80,6 +80,10 @@ pub fn Board.write_all(edit self, bytes: [u8]) {
   }
 }
 
+pub fn Board.set_speed(edit self, baud: u32) {
+  with Uart = edit @uart { @driver.set_speed(baud) }
+}
+
 // Runs with an application that keeps up, until all the traffic has been dealt with.
 pub fn Board.settle(edit self) {
   for _ in 0..1_000_000 {

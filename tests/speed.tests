@@ -1,0 +1,66 @@
+import serialport { UnreachableSpeed }
+import ../simulator { Departure, Simulator }
+import ../uart { Uart }
+import ./board { Board, counting }
+
+fn sent_at(divisor: uart.Divisor, bytes: [u8]) -> List<Departure> {
+  bytes.map(byte => Departure { byte, divisor })
+}
+
+test "an idle port changes speed at once" {
+  var board = Board.new()
+  board.set_speed(9600)
+  expect board.uart.divisor == 12 and not board.driver.is_changing_speed()
+}
+
+test "the speed changes only after the last stop bit" {
+  var board = Board.new()
+  board.write_all("a")
+  board.run(9)
+  board.set_speed(9600)
+  board.interrupt()
+  expect board.uart.divisor == 1 and board.driver.is_changing_speed()
+  expect board.write("b") == 0
+  board.run(1)
+  expect board.uart.divisor == 12 and board.write("b") == 1
+}
+
+test "each byte goes at the speed that was asked for when it was written" {
+  first = counting(each(0..60))
+  var board = Board.new()
+  board.latency = each(0, 7, 300)
+  board.write_all(first)
+  board.set_speed(9600)
+  board.write_all("next")
+  board.settle()
+  expect board.uart.departures == sent_at(1, first) + sent_at(12, "next")
+}
+
+test "a second change replaces one that's waiting, but a refused one doesn't" {
+  var board = Board.new()
+  board.write_all("a")
+  board.set_speed(9600)
+  board.set_speed(19_200)
+  expect board.set_speed(56_000) fails UnreachableSpeed { baud: 56_000 }
+  expect board.set_speed(0) fails UnreachableSpeed { baud: 0 }
+  board.write_all("b")
+  board.settle()
+  expect board.uart.departures == sent_at(1, "a") + sent_at(6, "b")
+}
+
+test "opening lets a boot loader's last bytes finish at their own speed" {
+  var port = Simulator.new()
+  with Uart = edit port {
+    Uart.write_line(3, :no_parity)
+    for byte in "boot".bytes { Uart.write_data(byte) }
+  }
+
+  var board = Board.with_port(port)
+  board.write_all("main")
+  board.settle()
+  expect board.uart.departures == sent_at(3, "boot") + sent_at(1, "main")
+}
+
+test "a refusal names the speed" {
+  expect "{UnreachableSpeed { baud: 56_000 }}" == "no divisor gives 56000 baud within tolerance"
+}
