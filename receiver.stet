@@ -4,59 +4,95 @@
 // losses are the port's own overruns, which the port flags where they happen.
 
 import ./inbox { Event, Inbox, Received, events_of }
+import ./tuner { Batch, Tuner }
 import ./uart { Uart }
+
+// The receiver is paused when entries were left in the port for lack of room. Its interrupt has to
+// be off until the caller makes some, or the handler would run again and again, and the caller
+// never would. It's then catching up, and the backlog that it finds says nothing about late
+// interrupts.
+pub type Flow = flowing | paused | catching_up
 
 pub type Receiver<n> {
   pub readonly inbox: Inbox<n>,
-
-  // Entries were left in the port for lack of room. Its interrupt has to be off until the caller
-  // makes some, or the handler would run again and again, and the caller never would.
-  is_paused: Bool = false,
+  pub readonly tuner: Tuner,
+  pub readonly flow: Flow,
 }
-
-const trigger_level = 8
 
 pub fn Receiver.open() -> Receiver<n> {
   require n > 0
   claim result.inbox.unread() == [] and result.inbox.position == 0
 
-  Uart.write_trigger(trigger_level)
-  Receiver { inbox: Inbox<n>.new() }
+  // The port may have been filling up for a long time.
+  receiver = Receiver { inbox: Inbox<n>.new(), tuner: Tuner.new(), flow: :catching_up }
+  Uart.write_trigger(receiver.tuner.level)
+  receiver
 }
 
 // The interrupts that the receiver is waiting for.
 pub fn Receiver.needed_causes(self) -> u8 {
-  if @is_paused { 0 } else { uart.on_receive }
+  if @flow is :paused { 0 } else { uart.on_receive }
 }
 
 pub fn Receiver.serve(edit self, status: u16) {
+  require uart.received_count(status) <= uart.queue_size
   claim @inbox.unread() == (old @inbox).unread() + taken_from_port()
   claim @inbox.position == old @inbox.position
 
   waiting = uart.received_count(status)
-  is_due = waiting >= trigger_level or (status & uart.status_silence) != 0
-  if @is_paused or not is_due { return }
+  is_due = waiting >= @tuner.level or (waiting > 0 and (status & uart.status_silence) != 0)
+  if @flow is :paused or not is_due { return }
 
-  @is_paused = waiting > @inbox.room()
-  take_entries(edit @inbox, min(waiting, @inbox.room()))
+  count = min(waiting, @inbox.room())
+  flags = take_entries(edit @inbox, count)
+  if @flow is :flowing {
+    @tune(Batch {
+      size: waiting,
+      starts_burst: (flags & uart.entry_starts_burst) != 0,
+      overran: (flags & uart.entry_overrun) != 0,
+    })
+  }
+
+  @flow = if count < waiting { :paused } else { :flowing }
 }
 
-fn take_entries<n>(edit inbox: Inbox<n>, count: Size) {
+// Returns every flag that any of the entries had.
+fn take_entries<n>(edit inbox: Inbox<n>, count: Size) -> u16 {
   require count <= inbox.room()
   claim inbox.unread() == (old inbox).unread() + taken_from_port()
   claim inbox.position == old inbox.position
 
+  var flags: u16 = 0
   for taken in 0..count {
     invariant inbox.room() == (old inbox).room() - taken and inbox.position == old inbox.position
     invariant inbox.unread() == (old inbox).unread() + taken_from_port()
 
-    inbox.push(Uart.read_data())
+    entry = Uart.read_data()
+    inbox.push(entry)
+    flags |= entry
   }
+
+  flags
+}
+
+fn Receiver.tune(edit self, batch: Batch) {
+  level = @tuner.level
+  @tuner.observe(batch)
+  if @tuner.level != level { Uart.write_trigger(@tuner.level) }
+}
+
+// Delays are measured in bytes, so those seen at one speed are no guide to another.
+pub fn Receiver.restart_tuning(edit self) {
+  @tuner = Tuner.new()
+  Uart.write_trigger(@tuner.level)
+
+  // The queue may already be past the new level.
+  if @flow is :flowing { @flow = :catching_up }
 }
 
 pub fn Receiver.read(edit self, edit buffer: [u8]) -> Received {
   received = @inbox.read(edit buffer)
-  if @inbox.room() > 0 { @is_paused = false }
+  if @flow is :paused and @inbox.room() > 0 { @flow = :catching_up }
   received
 }
 

@@ -7,6 +7,7 @@ import ./divisor { Divisor }
 import ./inbox { bytes_in, reported }
 import ./receiver { Receiver, taken_from_port }
 import ./sender { Sender, given_to_port }
+import ./tuner { leaves_room }
 import ./uart { Parity, Uart }
 
 // Each of these claims that it only changes speed when the wire is idle.
@@ -80,9 +81,18 @@ pub fn Driver.on_interrupt(edit self) uses Uart {
     is_wire_idle() and (old self).unsent() == [] and chosen == old @sender.next_divisor
   }
 
+  // A late interrupt lowers the trigger level, in the port as well as here.
+  claim if old @receiver.flow is :flowing {
+    every Uart.read_status returned found {
+      leaves_room((old self).trigger_level(), uart.received_count(found), @trigger_level())
+    }
+  }
+
+  claim @trigger_level() == (last_trigger_written() else (old self).trigger_level())
+
   status = Uart.read_status()
   @receiver.serve(status)
-  @sender.serve(status)
+  @serve_sender(status)
   @update_causes()
 }
 
@@ -131,7 +141,7 @@ pub fn Driver.set_speed(edit self, baud: u32) fails UnreachableSpeed uses Uart {
   claim @position() == (old self).position()
 
   @sender.request_speed(divisor_for(@settings, baud))
-  @sender.serve(Uart.read_status())
+  @serve_sender(Uart.read_status())
   @update_causes()
 }
 
@@ -142,6 +152,9 @@ pub fn Driver.send_room(self) -> Size { @sender.room() }
 
 // The position of the next byte to be read, counting intact and spoiled bytes from 0.
 pub fn Driver.position(self) -> Int { @receiver.inbox.position }
+
+// How many bytes the port collects before it interrupts, unless a silence comes first.
+pub fn Driver.trigger_level(self) -> Int { @receiver.tuner.level }
 
 // The bytes and faults that have been taken from the port, and not yet read.
 pub spec fn Driver.unread(self) -> [Event] { @receiver.inbox.unread() }
@@ -160,6 +173,10 @@ spec fn Driver.requested_divisor(self) -> Divisor? {
   @sender.next_divisor else Uart.write_line.calls.last().map(call => call.args.divisor)
 }
 
+spec fn last_trigger_written() -> Int? {
+  Uart.write_trigger.calls.last().map(call => Int(call.args.level))
+}
+
 spec fn is_reachable(settings: Settings, baud: u32) -> Bool {
   any candidate in 1..=65_535 {
     divisor.matches(settings.clock_hz, baud, settings.tolerance, candidate)
@@ -174,6 +191,14 @@ spec fn is_best(settings: Settings, baud: u32, chosen: Divisor?) -> Bool {
 
 fn divisor_for(settings: Settings, baud: u32) -> Divisor {
   divisor.choose(settings.clock_hz, baud, settings.tolerance) else fail UnreachableSpeed { baud }
+}
+
+fn Driver.serve_sender(edit self, status: u16) {
+  require uart.unsent_count(status) <= uart.queue_size
+
+  was_changing_speed = @is_changing_speed()
+  @sender.serve(status)
+  if was_changing_speed and not @is_changing_speed() { @receiver.restart_tuning() }
 }
 
 fn Driver.needed_causes(self) -> u8 { @receiver.needed_causes() | @sender.needed_causes() }

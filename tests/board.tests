@@ -95,6 +95,13 @@ pub fn Board.settle(edit self) {
   panic("something is stuck in the port")
 }
 
+// Has the peer send these bytes, and then pause for long enough to end the burst.
+pub fn Board.receive_burst(edit self, bytes: [u8]) {
+  @uart.peer_sends(bytes)
+  @uart.peer_pauses(100)
+  @settle()
+}
+
 // What the driver should have reported, worked out from what happened on the wire.
 pub fn Board.expected_reports(self) -> List<Report> {
   var reports = List<Report>(), position = 0, is_in_gap = false

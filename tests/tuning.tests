@@ -1,0 +1,85 @@
+import ./board { Board, counting }
+
+fn board_at_top_level() -> Board {
+  var board = Board.new()
+  board.receive_burst(counting(200))
+  board
+}
+
+test "a stream takes an interrupt for every fourteen bytes, and one status read for each" {
+  var board = board_at_top_level()
+  interrupts = board.interrupts
+  accesses = board.uart.accesses
+  board.receive_burst(counting(1400))
+  expect board.interrupts - interrupts == 100 and board.uart.accesses - accesses == 1500
+}
+
+test "steadily late interrupts lower the level just enough, and lose nothing" {
+  delay = each(0..=15)
+  var board = Board.new()
+  board.latency = delay * 10
+  board.receive_burst(counting(1000))
+  expect board.bytes_read() == counting(1000) and board.faults() == []
+  expect board.uart.trigger_level == max(14 - delay, 1)
+}
+
+test "a sudden delay costs one loss, and then the level stays down until it has passed" {
+  var board = board_at_top_level()
+  board.latency = 80
+  board.receive_burst(counting(30_000))
+  expect board.faults().size == 1 and board.uart.trigger_level == 6
+
+  board.latency = 0
+  board.receive_burst(counting(25_000))
+  expect board.uart.trigger_level == 14 and board.reports == board.expected_reports()
+}
+
+test "the level settles on the length of the bursts, from above or below" {
+  length = each(1..=14)
+  var board = if each(true, false) { board_at_top_level() } else { Board.new() }
+  for _ in 0..20 { board.receive_burst(counting(length)) }
+
+  // So each one takes a single interrupt, and doesn't wait for the silence.
+  interrupts = board.interrupts
+  for _ in 0..20 {
+    board.uart.peer_sends(counting(length))
+    board.run(length * 10)
+    expect board.uart.is_quiet()
+    board.receive_burst([])
+  }
+
+  expect board.interrupts - interrupts == 20 and board.uart.trigger_level == length
+}
+
+test "the short tails of long messages don't lower the level" {
+  var board = board_at_top_level()
+  for _ in 0..20 {
+    board.receive_burst(counting(15))
+    expect board.uart.trigger_level == 14
+  }
+}
+
+test "a slow reader isn't mistaken for a late interrupt" {
+  var board = board_at_top_level()
+  board.uart.peer_sends(counting(100))
+  board.run(1000)
+  board.settle()
+  expect board.faults().size == 1 and board.uart.trigger_level == 14
+}
+
+test "a new speed starts again from the safest level" {
+  var board = board_at_top_level()
+  board.write_all(counting(each(0, 40)))
+  board.set_speed(9600)
+  board.settle()
+  expect board.uart.trigger_level == 1 and board.driver.trigger_level() == 1
+}
+
+test "bytes that were waiting for the old level aren't mistaken for a late interrupt" {
+  var board = board_at_top_level()
+  board.uart.peer_sends(counting(200))
+  board.run(100)
+  board.set_speed(9600)
+  board.settle()
+  expect board.uart.trigger_level == 14
+}

@@ -1,0 +1,87 @@
+// Chooses the receive queue's trigger level from what each interrupt finds there.
+//
+// A high level saves interrupts. But it leaves less room for the bytes that arrive while one waits,
+// and a burst that's too short to reach it sits there until the silence. So the level follows the
+// length of the bursts, under a ceiling that's set by the worst recent delay.
+
+import ./uart { queue_size }
+
+// Two places are left for a delay that's a little worse than any so far.
+const max_level = queue_size - 2
+
+// A delay is forgotten by one byte after this many interrupts that were served sooner.
+const patience = 256
+
+// This many short bursts in a row lower the level. One alone says little about the traffic.
+const short_bursts_needed = 4
+
+pub type Level = Int where 1 <= it <= max_level
+
+// The number of bytes that arrived between an interrupt and its handler.
+type Delay = Int where 0 <= it < max_level
+
+// What one interrupt found in the queue.
+pub data Batch { size: Int, starts_burst: Bool = false, overran: Bool = false }
+  where 1 <= size <= queue_size
+
+// It starts at the safest level, so that it learns of delays before they can lose anything.
+pub type Tuner {
+  pub readonly level: Level = 1,
+  worst_delay: Delay = 0,
+  prompt_interrupts: Size = 0,
+  short_bursts: Size = 0,
+  longest_short_burst: Level = 1,
+} where prompt_interrupts < patience and short_bursts < short_bursts_needed
+
+pub fn Tuner.new() -> Tuner { Tuner {} }
+
+pub fn Tuner.observe(edit self, batch: Batch) {
+  claim leaves_room(old @level, batch.size, @level)
+  claim if batch.overran { @level == 1 }
+
+  // One good interrupt never undoes what was learned from a late one.
+  claim @level <= old @level + 1
+
+  @note_delay(batch)
+  @level = min(@level_for_traffic(batch), max_level - @worst_delay)
+}
+
+// An interrupt at `level` found `found` entries. If one at `next_level` is as late, it will still
+// find two places free, or else no level would.
+pub spec fn leaves_room(level: Int, found: Int, next_level: Int) -> Bool {
+  next_level + (found - level) <= 14 or next_level == 1
+}
+
+fn Tuner.note_delay(edit self, batch: Batch) {
+  // An overrun hides how long the delay was, so it counts as the longest.
+  longest = max_level - 1
+  delay = if batch.overran { longest } else { (batch.size - @level).clamp(0, longest) }
+  if delay >= @worst_delay {
+    @worst_delay = delay
+    @prompt_interrupts = 0
+  } else if @prompt_interrupts + 1 < patience {
+    @prompt_interrupts += 1
+  } else {
+    @worst_delay -= 1
+    @prompt_interrupts = 0
+  }
+}
+
+fn Tuner.level_for_traffic(edit self, batch: Batch) -> Int {
+  is_short_burst = batch.starts_burst and batch.size < @level
+  if not is_short_burst {
+    @short_bursts = 0
+
+    // A burst that needs a second interrupt is longer than the level.
+    return if batch.starts_burst { @level } else { @level + 1 }
+  }
+
+  @longest_short_burst = max(batch.size, if @short_bursts > 0 { @longest_short_burst } else { 1 })
+  if @short_bursts + 1 < short_bursts_needed {
+    @short_bursts += 1
+    return @level
+  }
+
+  @short_bursts = 0
+  min(@longest_short_burst, @level)
+}
