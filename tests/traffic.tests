@@ -1,0 +1,102 @@
+// The peer, the application and the interrupt handler all act at once, in a generated order.
+
+import random
+import ../simulator { Departure, Frame }
+import ./board { Board }
+
+table Speed | baud: u32 | divisor: u16 {
+  slow      | 9600      | 12
+  medium    | 57_600    | 2
+  fast      | 115_200   | 1
+}
+
+type Step =
+  | peer_sends(u8)
+  | peer_sends_frame(Frame)
+  | peer_pauses(u8)
+  | run(u8)
+  | set_latency(u8)
+  | stall(u8, u8)
+  | spurious_interrupt
+  | read(u8)
+  | write(u8)
+  | set_speed(Speed)
+
+// What the application has been promised.
+type Promised { divisor: u16 = 1, departures: List<Departure> = [], next_byte: u8 = 0 }
+
+fn Promised.fresh_bytes(edit self, count: Size) -> List<u8> {
+  first = @next_byte
+  @next_byte = first +% u8.wrap(count)
+  List.filled_by(count, at => first +% u8.wrap(at))
+}
+
+fn take_step(edit board: Board, edit promised: Promised, step: Step) {
+  match step {
+    :peer_sends(count) => board.uart.peer_sends(promised.fresh_bytes(count % 64))
+    :peer_sends_frame(frame) => board.uart.peer_sends_frame(frame)
+    :peer_pauses(bits) => board.uart.peer_pauses(bits)
+    :run(frames) => board.run(Int(frames) * 3)
+    :set_latency(bits) => board.latency = bits
+    :stall(accesses, bits) => {
+      for _ in 0..accesses % 20 { board.uart.stall_next_access(0) }
+      board.uart.stall_next_access(bits)
+    }
+    :spurious_interrupt => board.interrupt()
+    :read(size) => _ = board.read(size % 40)
+    :write(count) => {
+      bytes = promised.fresh_bytes(count % 64)
+      for byte in bytes[..board.write(bytes)] {
+        promised.departures.push(Departure { byte, divisor: promised.divisor })
+      }
+    }
+    :set_speed(speed) => {
+      board.set_speed(speed.baud)
+      promised.divisor = speed.divisor
+    }
+  }
+}
+
+// Runs the steps, and compares what the application saw with what happened on the wires.
+fn checked_run(steps: [Step]) -> Board {
+  var board = Board.new(), promised = Promised {}
+  for step in steps {
+    take_step(edit board, edit promised, step)
+    expect board.uart.trigger_level == board.driver.trigger_level()
+  }
+
+  board.settle()
+  expect board.reports == board.expected_reports()
+  expect board.uart.departures == promised.departures
+  expect board.uart.divisor == promised.divisor and not board.driver.is_changing_speed()
+  board
+}
+
+test "whatever happens, the application sees what happened on the wires" (steps: List<Step>) {
+  _ = checked_run(steps)
+}
+
+fn random_step(edit rng: random.Rng) -> Step {
+  byte = u8(rng.below(256))
+  match rng.below(20) {
+    0 | 1 => :peer_sends(byte)
+    2 => :peer_sends_frame(:bad_parity(byte))
+    3 => :peer_sends_frame(if byte < 128 { :line_break } else { :bad_stop_bit(byte) })
+    4 => :peer_pauses(byte)
+    5 => :set_latency(if byte < 128 { 0 } else { u8(rng.below(256)) })
+    6 => :stall(byte, u8(rng.below(256)))
+    7 => :spurious_interrupt
+    8 => if byte < 48 { :set_speed(Speed.all[byte % 3]) } else { :write(byte) }
+    9..=12 => :run(byte)
+    else => :read(byte)
+  }
+}
+
+// Generated lists are short, and seldom fill a buffer.
+test "the same holds in long runs, which have many losses" {
+  var rng = random.new(each(0..20)), steps = List<Step>()
+  for _ in 0..2000 { steps.push(random_step(edit rng)) }
+  board = checked_run(steps)
+  expect board.faults().count(report => report.event is :fault(:overrun)) >= 10
+  expect board.bytes_read().size >= 1000 and board.bytes_sent().size >= 500
+}
