@@ -29,7 +29,11 @@ pub fn Inbox.new() -> Inbox<n> {
   Inbox { entries: Ring<u16, n>.new(0) }
 }
 
-pub fn Inbox.room(self) -> Size { @entries.room() }
+pub fn Inbox.room(self) -> Size {
+  claim result == n - @entries.items().size
+
+  @entries.room()
+}
 
 pub fn Inbox.push(edit self, entry: u16) {
   require @room() > 0
@@ -94,7 +98,7 @@ fn Inbox.read_run(edit self, edit buffer: [u8]) -> Size {
   proof events_split(entries, count)
   @entries.discard(count)
   @owes_overrun = is_before_loss
-  @position += count
+  @position = @position.checked_add(count) else panic("no port receives 2^63 bytes")
   count
 }
 

@@ -60,11 +60,12 @@ pub fn Receiver.serve(edit self, status: u16) {
 fn take_entries<n>(edit inbox: Inbox<n>, count: Size) -> u16 {
   require count <= inbox.room()
   claim inbox.unread() == (old inbox).unread() + taken_from_port()
-  claim inbox.position == old inbox.position
+  claim inbox.position == old inbox.position and Uart.read_data.calls.size == count
 
   var flags: u16 = 0
   for taken in 0..count {
     invariant inbox.room() == (old inbox).room() - taken and inbox.position == old inbox.position
+    invariant Uart.read_data.calls.size == taken
     invariant inbox.unread() == (old inbox).unread() + taken_from_port()
 
     entry = Uart.read_data()

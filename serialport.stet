@@ -3,6 +3,8 @@
 
 pub module
 
+must only panic explicitly
+
 import ./divisor { Divisor }
 import ./inbox { bytes_in, reported }
 import ./receiver { Receiver, taken_from_port }
@@ -73,6 +75,7 @@ pub fn Driver.open(settings: Settings, baud: u32) -> Driver<receive_size, send_s
 
 // Call this from the port's interrupt handler. A call with nothing to do is harmless.
 pub fn Driver.on_interrupt(edit self) uses Uart {
+  claim terminates
   claim @unread() == (old self).unread() + taken_from_port()
   claim @position() == (old self).position()
   claim given_to_port() + @unsent() == (old self).unsent()
@@ -81,10 +84,17 @@ pub fn Driver.on_interrupt(edit self) uses Uart {
     is_wire_idle() and (old self).unsent() == [] and chosen == old @sender.next_divisor
   }
 
+  // It moves all that it can in both directions, and no more than the port's queues allow.
+  claim Uart.read_status.calls.size == 1
+  claim every Uart.read_status returned found {
+    Uart.read_data.calls.size == (old self).entries_to_take(found)
+      and given_to_port().size == min((old self).unsent().size, 16 - ((found >> 8) & 0x1f))
+  }
+
   // A late interrupt lowers the trigger level, in the port as well as here.
   claim if old @receiver.flow is :flowing {
     every Uart.read_status returned found {
-      leaves_room((old self).trigger_level(), uart.received_count(found), @trigger_level())
+      leaves_room((old self).trigger_level(), found & 0x1f, @trigger_level())
     }
   }
 
@@ -114,10 +124,11 @@ pub fn Driver.read(edit self, edit buffer: [u8]) -> Received uses Uart {
 
 // Accepts as many of the bytes as there's room for, and returns how many that was.
 pub fn Driver.write(edit self, bytes: [u8]) -> Size uses Uart {
-  claim result == min(bytes.size, (old self).send_room())
+  spec room = if (old self).is_changing_speed() { 0 } else { send_size - (old self).unsent().size }
+
+  claim result == min(bytes.size, room)
   claim given_to_port() + @unsent() == (old self).unsent() + bytes[..result]
   claim Uart.read_data never called and identical(@receiver, old @receiver)
-  claim if (old self).is_changing_speed() { result == 0 }
   claim @sender.next_divisor == old @sender.next_divisor
 
   count = @sender.write(bytes)
@@ -148,7 +159,11 @@ pub fn Driver.set_speed(edit self, baud: u32) fails UnreachableSpeed uses Uart {
 pub fn Driver.is_changing_speed(self) -> Bool { @sender.next_divisor is not none }
 
 // How many bytes `write` would accept now.
-pub fn Driver.send_room(self) -> Size { @sender.room() }
+pub fn Driver.send_room(self) -> Size {
+  claim result == if @is_changing_speed() { 0 } else { send_size - @unsent().size }
+
+  @sender.room()
+}
 
 // The position of the next byte to be read, counting intact and spoiled bytes from 0.
 pub fn Driver.position(self) -> Int { @receiver.inbox.position }
@@ -161,6 +176,13 @@ pub spec fn Driver.unread(self) -> [Event] { @receiver.inbox.unread() }
 
 // The bytes that `write` has accepted, and that haven't yet been given to the port.
 pub spec fn Driver.unsent(self) -> [u8] { @sender.unsent() }
+
+// All that fits, once the queue (bits 0 to 4) has reached its level or there's a silence (bit 5).
+spec fn Driver.entries_to_take(self, status: u16) -> Int {
+  waiting = Int(status & 0x1f)
+  is_due = waiting >= @trigger_level() or (status & 0x20) != 0
+  if is_due and @receiver.flow is not :paused { min(waiting, @receiver.inbox.room()) } else { 0 }
+}
 
 // The port has said that nothing is queued (bits 8 to 12) or on the wire (bit 13), and it has been
 // given nothing since.
