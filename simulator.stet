@@ -37,7 +37,7 @@ pub type Simulator {
 
   send_queue: Deque<u8> = Deque(),
   outgoing: Stretch<u8> = Stretch { carries: none, bits_left: 0 },
-}
+} where receive_queue.size <= queue_size and send_queue.size <= queue_size
 
 pub fn Simulator.new() -> Simulator { Simulator {} }
 
