@@ -15,3 +15,16 @@
 5. Every byte that the driver accepts from me is sent once, in order, at the speed that I had asked for when I wrote it.
 6. After a late interrupt, the trigger level leaves room for that delay to happen again.
 7. I'm not interrupted for every byte of a stream, and the last bytes of a message are never left stuck in the port.
+
+## Other rules
+- A frame has eight data bits and one stop bit. The parity is chosen by `open`, and doesn't change.
+- A byte with both a framing error and a parity error is reported once, as a framing error.
+- A line break is not a byte, and takes up no position. Nor do lost bytes, since the port doesn't count them. Those lost in a row are one overrun.
+- Reading into an empty buffer returns `:bytes(0)` if an intact byte is next.
+- `open` keeps what the port has already received, and waits for what it's still sending just as `set_speed` does. Until a change happens, bytes are received at the old speed.
+- A second `set_speed` replaces one that's still waiting.
+- If two divisors are equally close, the faster is used.
+- The trigger level is from 1 to 14. It starts at 1, and starts again there after each speed change.
+- It rises by one whenever a burst needs another interrupt. After four bursts in a row that were too short to reach it, it falls to the longest of them.
+- It's never above 14 less the worst recent delay, in bytes. An overrun counts as a delay of 13, and a delay is forgotten by one byte for each 256 interrupts that are served sooner.
+- The backlog after a full buffer doesn't count as a delay.

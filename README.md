@@ -1,2 +1,90 @@
 # serialport
-An interrupt-driven serial port driver, as a Stet package. SPEC.md describes it, and NOTES.md lists its rules.
+An interrupt-driven driver for a serial port with sixteen-byte hardware queues, as a Stet package. It tunes the receive trigger level to the traffic, lowers it when interrupts are served late, and tells you exactly where each line error and each loss happened. It never allocates and never waits.
+
+The port is invented. uart.stet is its data sheet, and simulator.stet lets you run firmware with no board.
+
+## Using it
+Add the package with `stet add PATH acme/serialport`. On a board, provide the port `Uart`, whose six operations are one register access each. This example uses the simulator, and prints `received hi` and then `parity_error(63) at 2`.
+
+```stet
+import acme/serialport { Driver, Settings }
+import acme/serialport/simulator { Simulator }
+import acme/serialport/uart { Uart }
+
+fn main() {
+  var port = Simulator.new()
+  var driver = with Uart = edit port {
+    Driver<256, 256>.open(Settings { clock_hz: 1_843_200, parity: :even }, 115_200)
+  }
+
+  // On a board, the peer and the passing of time are real.
+  port.peer_sends("hi")
+  port.peer_sends_frame(:bad_parity('?'))
+  port.advance(100)
+
+  with Uart = edit port {
+    driver.on_interrupt()  // Your interrupt handler calls this.
+
+    var buffer = [u8(0); 64]
+    loop {
+      match driver.read(edit buffer) {
+        :bytes(count) => Console.print("received {buffer[..count].utf8_lossy()}")
+        :fault(fault) => Console.print("{fault.kind} at {fault.position}")
+        :nothing => break
+      }
+    }
+  }
+}
+```
+
+| Call | What it does |
+|-|-|
+| `Driver<receive_size, send_size>.open(settings, baud)` | Takes over the port, with buffers of those sizes (16 or more). The settings are `clock_hz`, `parity` (none by default) and `tolerance`, in hundredths of a percent (200 by default). |
+| `on_interrupt()` | Serves the port. Call it from the interrupt handler. |
+| `read(edit buffer)` | Returns what comes next: a run of intact `:bytes`, one `:fault`, or `:nothing`. |
+| `write(bytes)` | Accepts as many bytes as fit, and returns how many. |
+| `set_speed(baud)` | Changes speed once the bytes already accepted have left the wire. Until then `write` accepts none. Like `open`, it fails with `UnreachableSpeed` if no divisor is within tolerance. |
+| `position()`, `send_room()`, `is_changing_speed()`, `trigger_level()` | Report the driver's state. |
+
+**Calls mustn't overlap.** Mask the port's interrupt in the processor around the calls that you make outside its handler.
+
+A fault is a `:parity_error(byte)`, a `:framing_error(byte)`, a `:line_break` or an `:overrun`. Its position is the number of bytes, intact or spoiled, that were received before it. If you stop reading, the driver's buffer fills and then the port's, and only then is there an overrun.
+
+## The demo
+`stet run demo/main.stet` sends a simulated board several kinds of traffic:
+
+```text
+A noisy line: 5 bytes in 4 interrupts, trigger level 4
+  at 3: parity error in 0x39
+  at 6: line break
+A stream: 5000 bytes in 362 interrupts, trigger level 14
+Five-byte packets: 250 bytes in 50 interrupts, trigger level 5
+A stream, served 4 bytes late: 5000 bytes in 359 interrupts, trigger level 10
+Suddenly 9 bytes late: 4997 bytes in 478 interrupts, trigger level 2
+  at 10272: bytes were lost
+Refused: no divisor gives 56000 baud within tolerance
+Sent O at 115200 baud
+Sent K at 115200 baud
+Sent H at 9600 baud
+Sent i at 9600 baud
+```
+
+A stream that's served on time costs one interrupt and 15 register reads for every 14 bytes. The driver's own work to receive a byte and send it back took under 3 ns on an x86-64 server, over 1 GiB. To time it, run `stet build bench/main.stet -o tmp/bench && tmp/bench`.
+
+## What's proved
+These hold whatever the port's registers say, for buffer sizes of `<16, 16>`, `<100, 37>` and `<256, 256>`. To cover another pair, add it to proved.stet.
+- Every byte and fault that's taken from the port is given to `read`'s caller once and in order, with the right position, and a spoiled byte is never given as an intact one. `read` returns `:nothing` only when the driver holds nothing.
+- Every byte that `write` accepts is either still held or has been given to the port, once and in order. `write` accepts all that fits, and nothing while a speed change is waiting.
+- An interrupt gives the port as many bytes as its queue has room for. At the trigger level or after a silence, it takes as many as the driver has room for, unless receiving is paused because the buffer filled.
+- A speed is refused exactly when no divisor matches it within tolerance, and a refused `set_speed` changes nothing. Otherwise the closest divisor is the one that's set, or waiting to be.
+- The speed is only set when the driver has no bytes to send, the port has said that its queue and the wire are empty, and it has been given nothing since.
+- After an interrupt, the trigger level is low enough that the same delay would leave two places free, or else it's 1. That leaves out an interrupt that's clearing a backlog, after a full buffer, `open` or a speed change.
+- The handler always returns, and no call allocates, if the same is true of the board's `Uart`.
+
+## What's only tested
+The tests run the driver on the simulator, with generated traffic, late interrupts, slow readers and stalls between register accesses, and compare what it reports with what happened on the wires. Only they show that:
+- The right interrupts are enabled and a pause ends, so no byte and no speed change is left waiting, and a full buffer doesn't keep the processor in the handler.
+- An overrun's mark is where bytes were really lost, which also relies on the port following its data sheet.
+- The trigger level rises for streams, settles on the length of bursts, drops to 1 after an overrun, and recovers once the delays stop.
+
+The driver's indexes and arithmetic are proved not to panic, short of receiving 2^63 bytes. It checks at run time that the status register never counts more than sixteen bytes in a queue, and panics if it does.
