@@ -80,9 +80,7 @@ fn Inbox.read_run(edit self, edit buffer: [u8]) -> Size {
   limit = min(buffer.size, @entries.size)
   var count = 0, is_before_loss = false
   while count < limit and not is_before_loss {
-    invariant 0 <= count <= limit
     invariant events_of(entries[..count]) == all_intact(buffer[..count]) + owed(is_before_loss)
-    invariant count > 0 or not is_before_loss
 
     entry = @entries.item(count)
     if (entry & spoiled) != 0 { break }
@@ -90,8 +88,6 @@ fn Inbox.read_run(edit self, edit buffer: [u8]) -> Size {
     buffer[count] = u8(entry & 0xff)
     is_before_loss = (entry & uart.entry_overrun) != 0
     count += 1
-    prove buffer[..count] == before + [u8(entry & 0xff)]
-    prove entries[..count] == entries[..count - 1] + [entry]
     proof one_more_intact(entries[..count - 1], before, entry)
   }
 

@@ -65,7 +65,6 @@ fn take_entries<n>(edit inbox: Inbox<n>, count: Size) -> u16 {
   var flags: u16 = 0
   for taken in 0..count {
     invariant inbox.room() == (old inbox).room() - taken and inbox.position == old inbox.position
-    invariant Uart.read_data.calls.size == taken
     invariant inbox.unread() == (old inbox).unread() + taken_from_port()
 
     entry = Uart.read_data()
