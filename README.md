@@ -76,9 +76,9 @@ These hold whatever the port's registers say, for buffer sizes of `<16, 16>`, `<
 - Every byte and fault that's taken from the port is given to `read`'s caller once and in order, with the right position, and a spoiled byte is never given as an intact one. `read` returns `:nothing` only when the driver holds nothing.
 - Every byte that `write` accepts is either still held or has been given to the port, once and in order. `write` accepts all that fits, and nothing while a speed change is waiting.
 - An interrupt gives the port as many bytes as its queue has room for. At the trigger level or after a silence, it takes as many as the driver has room for, unless receiving is paused because the buffer filled.
-- A speed is refused exactly when no divisor matches it within tolerance, and a refused `set_speed` changes nothing. Otherwise the closest divisor is the one that's set, or waiting to be.
+- A speed is refused exactly when no divisor matches it within tolerance, and a refused `set_speed` leaves the driver and the speed as they were. Otherwise the closest divisor is the one that's set, or waiting to be.
 - The speed is only set when the driver has no bytes to send, the port has said that its queue and the wire are empty, and it has been given nothing since.
-- After an interrupt, the trigger level is low enough that the same delay would leave two places free, or else it's 1. That leaves out an interrupt that's clearing a backlog, after a full buffer, `open` or a speed change.
+- After an interrupt, the trigger level is low enough that the same delay would leave two places free, or else it's 1. That leaves out the first batch of bytes after a full buffer, `open` or a speed change, which may be a backlog.
 - The handler always returns, and no call allocates, if the same is true of the board's `Uart`.
 
 ## What's only tested

@@ -23,6 +23,14 @@ test "steadily late interrupts lower the level just enough, and lose nothing" {
   expect board.uart.trigger_level == max(14 - delay, 1)
 }
 
+test "an overrun drops the level to 1" {
+  var board = board_at_top_level()
+  board.uart.peer_sends(counting(17))
+  board.uart.advance(170)
+  board.interrupt()
+  expect board.uart.trigger_level == 1
+}
+
 test "a sudden delay costs one loss, and then the level stays down until it has passed" {
   var board = board_at_top_level()
   board.latency = 80
