@@ -69,7 +69,7 @@ Sent H at 9600 baud
 Sent i at 9600 baud
 ```
 
-A stream that's served on time costs one interrupt and 15 register reads for every 14 bytes. The driver's own work to receive a byte and send it back took under 3 ns on an x86-64 server, over 1 GiB. To time it, run `stet build bench/main.stet -o tmp/bench && tmp/bench`.
+A stream that's served on time costs one interrupt and 15 register reads for every 14 bytes. The driver's own work to receive a byte and send it back took about 3 ns on an x86-64 server, over 1 GiB. To time it, run `stet build bench/main.stet -o tmp/bench && tmp/bench`.
 
 ## What's proved
 These hold whatever the port's registers say, for buffer sizes of `<16, 16>`, `<100, 37>` and `<256, 256>`. To cover another pair, add it to proved.stet.
