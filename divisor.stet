@@ -17,6 +17,7 @@ pub fn choose(clock_hz: Hertz, baud: u32, tolerance: Tolerance) -> Divisor? {
   }
 
   claim if result is some(chosen) { is_closest(clock_hz, baud, chosen) }
+  claim if result is some(chosen) { wins_ties(clock_hz, baud, chosen) }
 
   if baud == 0 { return none }
   best = closest(clock_hz, baud)
@@ -28,6 +29,7 @@ pub fn choose(clock_hz: Hertz, baud: u32, tolerance: Tolerance) -> Divisor? {
 fn closest(clock_hz: Hertz, baud: u32) -> Divisor {
   require baud > 0
   claim is_closest(clock_hz, baud, result)
+  claim wins_ties(clock_hz, baud, result)
 
   ticks = ticks_per_bit * Int(baud)
   fast = clock_hz / ticks
@@ -57,6 +59,11 @@ spec fn is_as_close(clock_hz: Int, baud: Int, divisor: Int, other: Int) -> Bool 
 
 pub spec fn is_closest(clock_hz: Int, baud: Int, divisor: Int) -> Bool {
   every other in 1..=65_535 { is_as_close(clock_hz, baud, divisor, other) }
+}
+
+// No faster divisor is as close as this one.
+pub spec fn wins_ties(clock_hz: Int, baud: Int, divisor: Int) -> Bool {
+  every faster in 1..divisor { not is_as_close(clock_hz, baud, faster, divisor) }
 }
 
 // If the closest divisor is out of tolerance, then they all are.

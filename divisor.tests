@@ -23,6 +23,12 @@ test "the closest speed wins, even where rounding the divisor would pick another
   expect choose(2240, 100, 5000) == 2
 }
 
+test "a tie goes to the faster divisor" {
+  // 25 gives 5200 baud, and 26 gives 5000.
+  expect choose(2_080_000, 5100, 200) == 25
+  expect choose(2_080_001, 5100, 200) == 26
+}
+
 test "it agrees with trying every divisor" {
   clock_hz = each(Hertz(1_843_200), 16_000_000, 48_000_000)
   baud = each(u32(2), 45, 300, 31_250, 74_880, 115_200, 250_000, 921_600, 3_000_000)

@@ -43,6 +43,7 @@ pub unique type Driver<receive_size, send_size> {
   // What the interrupt register holds, which saves writing it when nothing has changed.
   causes: u8 = 0,
 }
+  claim every pub method { @settings == old @settings }
 
 // Takes over the port. Whatever it has already received will be delivered, and whatever it's still
 // sending, as a boot loader may have left it, is finished before the speed is set.
@@ -54,6 +55,7 @@ pub fn Driver.open(settings: Settings, baud: u32) -> Driver<receive_size, send_s
     result.unread() == [] and result.position() == 0 and result.unsent() == []
   }
 
+  claim if succeeds { result.settings == settings }
   claim Uart.read_data never called and Uart.write_data never called
   claim fails == not is_reachable(settings, baud)
   claim if succeeds { is_best(settings, baud, result.requested_divisor()) }
@@ -209,6 +211,7 @@ spec fn is_best(settings: Settings, baud: u32, chosen: Divisor?) -> Bool {
   chosen is some(value)
     and divisor.matches(settings.clock_hz, baud, settings.tolerance, value)
     and divisor.is_closest(settings.clock_hz, baud, value)
+    and divisor.wins_ties(settings.clock_hz, baud, value)
 }
 
 fn divisor_for(settings: Settings, baud: u32) -> Divisor {

@@ -1,7 +1,7 @@
-import serialport { UnreachableSpeed }
+import serialport { Driver, Settings, UnreachableSpeed }
 import ../simulator { Departure, Simulator }
 import ../uart { Uart }
-import ./board { Board, counting }
+import ./board { Board, counting, settings }
 
 fn sent_at(divisor: uart.Divisor, bytes: [u8]) -> List<Departure> {
   bytes.map(byte => Departure { byte, divisor })
@@ -59,6 +59,22 @@ test "opening lets a boot loader's last bytes finish at their own speed" {
   board.write_all("main")
   board.settle()
   expect board.uart.departures == sent_at(3, "boot") + sent_at(1, "main")
+}
+
+test "the tolerance is 2% unless the caller chooses another" with Uart = Simulator.new() {
+  expect Driver<16, 16>.open(Settings { clock_hz: 1_632_000 }, 100_000) succeeds
+  expect Driver<16, 16>.open(Settings { clock_hz: 1_632_001 }, 100_000) fails UnreachableSpeed {
+    ..,
+  }
+}
+
+test "the caller's tolerance applies to later changes too" with Uart = Simulator.new() {
+  var strict = Driver<16, 16>.open(Settings { ..settings, tolerance: 0 }, 9600)
+  expect strict.set_speed(110) fails UnreachableSpeed { baud: 110 }
+
+  var lenient = Driver<16, 16>.open(Settings { ..settings, tolerance: 300 }, 9600)
+  lenient.set_speed(56_000)
+  expect Uart.divisor == 2
 }
 
 test "a refusal names the speed" {
