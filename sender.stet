@@ -5,7 +5,7 @@ import ./uart { Divisor, Parity, Uart }
 
 pub type Sender<n> {
   outbox: Ring<u8, n>,
-  parity: Parity,
+  pub readonly parity: Parity,
 
   // The speed to change to, once all that was accepted before it has been sent.
   pub readonly next_divisor: Divisor? = none,

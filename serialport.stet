@@ -43,7 +43,11 @@ pub unique type Driver<receive_size, send_size> {
   // What the interrupt register holds, which saves writing it when nothing has changed.
   causes: u8 = 0,
 }
+  claim @sender.parity == @settings.parity
   claim every pub method { @settings == old @settings }
+  claim every pub method {
+    before Uart.write_line(_, parity) { parity == old @settings.parity }
+  }
 
 // Takes over the port. Whatever it has already received will be delivered, and whatever it's still
 // sending, as a boot loader may have left it, is finished before the speed is set.
@@ -60,6 +64,8 @@ pub fn Driver.open(settings: Settings, baud: u32) -> Driver<receive_size, send_s
   claim fails == not is_reachable(settings, baud)
   claim if succeeds { is_best(settings, baud, result.requested_divisor()) }
   claim before Uart.write_line(chosen, _) { is_wire_idle() and is_best(settings, baud, chosen) }
+  claim before Uart.write_line(_, parity) { parity == settings.parity }
+  claim if succeeds { result.changed_speed_if_idle([]) }
 
   chosen = divisor_for(settings, baud)
   var driver = Driver {
@@ -84,6 +90,12 @@ pub fn Driver.on_interrupt(edit self) uses Uart {
   claim @requested_divisor() == old @sender.next_divisor
   claim before Uart.write_line(chosen, _) {
     is_wire_idle() and (old self).unsent() == [] and chosen == old @sender.next_divisor
+  }
+
+  claim if (old self).is_changing_speed() {
+    @changed_speed_if_idle((old self).unsent())
+  } else {
+    not @is_changing_speed()
   }
 
   // It moves all that it can in both directions, and no more than the port's queues allow.
@@ -145,6 +157,7 @@ pub fn Driver.set_speed(edit self, baud: u32) fails UnreachableSpeed uses Uart {
   claim fails == not is_reachable(@settings, baud)
   claim if fails { identical(self, old self) and Uart.write_line never called }
   claim if succeeds { is_best(@settings, baud, @requested_divisor()) }
+  claim if succeeds { @changed_speed_if_idle((old self).unsent()) }
   claim before Uart.write_line(chosen, _) {
     is_wire_idle() and (old self).unsent() == [] and is_best(old @settings, baud, chosen)
   }
@@ -190,6 +203,14 @@ spec fn Driver.entries_to_take(self, status: u16) -> Int {
 // given nothing since.
 spec fn is_wire_idle() -> Bool {
   last Uart.read_status returned status and (status & 0x3f00) == 0 and not Uart.write_data called
+}
+
+// This call looked at the port. If that was idle and no bytes were `held` for it, the call has set
+// the speed, and the change is over. Otherwise the change is still waiting.
+spec fn Driver.changed_speed_if_idle(self, held: [u8]) -> Bool {
+  last Uart.read_status returned status
+    and @is_changing_speed() == (held != [] or (status & 0x3f00) != 0)
+    and Uart.write_line.calls.size == if @is_changing_speed() { 0 } else { 1 }
 }
 
 // The divisor that's waiting to be set, or else the one that this call has set.

@@ -36,6 +36,25 @@ test "each byte goes at the speed that was asked for when it was written" {
   expect board.uart.departures == sent_at(1, first) + sent_at(12, "next")
 }
 
+test "every usual speed is reached, at once or after the bytes before it" {
+  divisor = each(uart.Divisor(1), 2, 3, 4, 6, 8, 12, 24, 48, 96, 192, 384, 768, 1536, 2304)
+  first = counting(each(0, 1, 40))
+  var board = Board.new()
+  board.write_all(first)
+  board.set_speed(115_200 / u32(divisor))
+  board.settle()
+  expect board.uart.divisor == divisor and board.write("next") == 4
+  board.settle()
+  expect board.uart.departures == sent_at(1, first) + sent_at(divisor, "next")
+}
+
+test "a new speed keeps the parity" with Uart = Simulator.new() {
+  parity = each(uart.Parity.all)
+  var driver = Driver<16, 16>.open(Settings { ..settings, parity }, 115_200)
+  driver.set_speed(9600)
+  expect Uart.divisor == 12 and Uart.parity == parity
+}
+
 test "a second change replaces one that's waiting, but a refused one doesn't" {
   var board = Board.new()
   board.write_all("a")
