@@ -31,7 +31,9 @@ pub fn Inbox.new() -> Inbox<n> {
 
 pub fn Inbox.room(self) -> Size {
   claim result == n - @entries.items().size
+  claim result == n - frames_in(@unread())
 
+  proof one_frame_each(@entries.items())
   @entries.room()
 }
 
@@ -128,6 +130,11 @@ pub spec fn events_of(entries: [u16]) -> [Event] { entries.flat_map(entry => eve
 // What the caller has yet to be told.
 pub spec fn Inbox.unread(self) -> [Event] { owed(@owes_overrun) + events_of(@entries.items()) }
 
+// How many of the events came from a frame on the wire.
+pub spec fn frames_in(events: [Event]) -> Int {
+  events.count(event => event is not :fault(:overrun))
+}
+
 spec fn owed(owes_overrun: Bool) -> [Event] {
   if owes_overrun { [:fault(:overrun)] } else { [] }
 }
@@ -162,3 +169,5 @@ proof fn events_split(entries: [u16], at: Int) {
   require 0 <= at <= entries.size
   claim events_of(entries) == events_of(entries[..at]) + events_of(entries[at..])
 }
+
+proof fn one_frame_each(entries: [u16]) { claim frames_in(events_of(entries)) == entries.size }

@@ -18,6 +18,7 @@ pub type Receiver<n> {
   pub readonly tuner: Tuner,
   pub readonly flow: Flow,
 }
+  claim if @flow is :paused { @inbox.room() == 0 }
 
 pub fn Receiver.open() -> Receiver<n> {
   require n > 0

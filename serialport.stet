@@ -6,7 +6,7 @@ pub module
 must only panic explicitly
 
 import ./divisor { Divisor }
-import ./inbox { bytes_in, reported }
+import ./inbox { bytes_in, frames_in, reported }
 import ./receiver { Receiver, taken_from_port }
 import ./sender { Sender, given_to_port }
 import ./tuner { leaves_room }
@@ -192,11 +192,18 @@ pub spec fn Driver.unread(self) -> [Event] { @receiver.inbox.unread() }
 // The bytes that `write` has accepted, and that haven't yet been given to the port.
 pub spec fn Driver.unsent(self) -> [u8] { @sender.unsent() }
 
+// Each unread byte or break takes up one place in the buffer, and an overrun takes none.
+spec fn Driver.receive_room(self) -> Int {
+  claim result == receive_size - frames_in(@unread())
+
+  @receiver.inbox.room()
+}
+
 // All that fits, once the queue (bits 0 to 4) has reached its level or there's a silence (bit 5).
 spec fn Driver.entries_to_take(self, status: u16) -> Int {
   waiting = Int(status & 0x1f)
   is_due = waiting >= @trigger_level() or (status & 0x20) != 0
-  if is_due and @receiver.flow is not :paused { min(waiting, @receiver.inbox.room()) } else { 0 }
+  if is_due { min(waiting, @receive_room()) } else { 0 }
 }
 
 // The port has said that nothing is queued (bits 8 to 12) or on the wire (bit 13), and it has been

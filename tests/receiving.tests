@@ -1,7 +1,8 @@
+import random
 import serialport { Driver, Settings, UnreachableSpeed }
 import ../simulator { Simulator }
 import ../uart { Uart }
-import ./board { Board, Report, counting, settings }
+import ./board { Board, Report, buffer_size, counting, settings }
 
 test "opening sets the speed and the parity" with Uart = Simulator.new() {
   _ = Driver<16, 16>.open(Settings { ..settings, parity: :odd }, 9600)
@@ -81,4 +82,32 @@ test "a caller that stops reading loses nothing until both buffers are full" {
   board.settle()
   expect board.bytes_read() == counting(48) + ['z']
   expect board.faults() == [Report { position: 48, event: :fault(:overrun) }]
+}
+
+test "every place that a read frees can take another byte" {
+  freed = each(1..=buffer_size)
+  var board = Board.new()
+  board.uart.peer_sends(counting(48 + freed + 1))
+  board.run(480)
+  expect board.read(freed)
+  board.run((freed + 1) * 10)
+  board.settle()
+  expect board.bytes_read() == counting(48 + freed)
+  expect board.faults() == [Report { position: 48 + freed, event: :fault(:overrun) }]
+}
+
+test "with prompt interrupts, the two buffers lose just what one queue of their size would" (
+  seed: u64,
+) {
+  var rng = random.new(seed), board = Board.new(), kept = 0
+  for _ in 0..400 {
+    held = kept - board.reports.count(report => report.event is not :fault(:overrun))
+    board.uart.peer_sends_frame(if rng.below(20) == 0 { :line_break } else { :byte('a') })
+    board.run(if rng.below(10) == 0 { 60 } else { 10 })
+    expect board.uart.arrivals.last()?.was_lost == (held == buffer_size + uart.queue_size)
+    if held < buffer_size + uart.queue_size { kept += 1 }
+
+    // The reader is a little slower than the line.
+    if rng.below(8) == 0 { _ = board.read(rng.below(13)) }
+  }
 }
