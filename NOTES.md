@@ -27,4 +27,5 @@
 - The trigger level is from 1 to 14. It starts at 1, and starts again there after each speed change.
 - It rises by one whenever a burst needs another interrupt. After four bursts in a row that were too short to reach it, it falls to the longest of them.
 - It's never above 14 less the worst recent delay, in bytes. An overrun counts as a delay of 13, and a delay is forgotten by one byte for each 256 interrupts that are served sooner.
+- A late interrupt that finds the port's queue full, and can't take all of it, counts as an overrun, since it can't see whether there was one.
 - The first batch of bytes after a full buffer, `open` or a speed change may be a backlog, so it doesn't count as a late interrupt.

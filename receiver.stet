@@ -47,10 +47,13 @@ pub fn Receiver.serve(edit self, status: u16) {
   count = min(waiting, @inbox.room())
   flags = take_entries(edit @inbox, count)
   if @flow is :flowing {
+    // An overrun is flagged on the newest entry of a full queue, so if that has to stay in the port
+    // there's no telling how late this is.
+    may_hide_overrun = waiting == uart.queue_size and count < waiting
     @tune(Batch {
       size: waiting,
       starts_burst: (flags & uart.entry_starts_burst) != 0,
-      overran: (flags & uart.entry_overrun) != 0,
+      overran: (flags & uart.entry_overrun) != 0 or may_hide_overrun,
     })
   }
 

@@ -31,6 +31,31 @@ test "an overrun drops the level to 1" {
   expect board.uart.trigger_level == 1
 }
 
+test "a delay costs one loss, even if there's no room for the entry that marks it" {
+  unread = each(17..=32)
+  var board = board_at_top_level()
+  board.uart.peer_sends(counting(unread))
+  board.run(unread * 10 + 100)
+
+  board.latency = 80
+  board.uart.peer_sends(counting(20))
+  board.run(230)
+  expect board.uart.trigger_level == 1
+
+  // The backlog is cleared first, since no level could make room for that and the delay too.
+  board.settle()
+  board.receive_burst(counting(1000))
+  expect board.reports == board.expected_reports() and board.faults().size == 1
+}
+
+test "a full queue that's taken whole, with no loss, is only a delay of two bytes" {
+  var board = board_at_top_level()
+  board.uart.peer_sends(counting(16))
+  board.uart.advance(160)
+  board.interrupt()
+  expect board.uart.trigger_level == 12
+}
+
 test "a sudden delay costs one loss, and then the level stays down until it has passed" {
   var board = board_at_top_level()
   board.latency = 80
