@@ -7,9 +7,9 @@ must only panic explicitly
 
 import ./divisor { Divisor }
 import ./inbox { bytes_in, frames_in, reported }
-import ./receiver { Receiver, taken_from_port }
+import ./receiver { Flow, Receiver, taken_from_port }
 import ./sender { Sender, given_to_port }
-import ./tuner { leaves_room }
+import ./tuner { Tuner, leaves_room }
 import ./uart { Parity, Uart }
 
 // Each of these claims that it only changes speed when the wire is idle.
@@ -46,6 +46,9 @@ pub unique type Driver<receive_size, send_size> {
   claim @sender.parity == @settings.parity
   claim every pub method { @settings == old @settings }
   claim every pub method {
+    @trigger_level() == (last_trigger_written() else (old self).trigger_level())
+  }
+  claim every pub method {
     before Uart.write_line(_, parity) { parity == old @settings.parity }
   }
 
@@ -66,6 +69,7 @@ pub fn Driver.open(settings: Settings, baud: u32) -> Driver<receive_size, send_s
   claim before Uart.write_line(chosen, _) { is_wire_idle() and is_best(settings, baud, chosen) }
   claim before Uart.write_line(_, parity) { parity == settings.parity }
   claim if succeeds { result.changed_speed_if_idle([]) }
+  claim if succeeds { result.has_fresh_tuning() and last_trigger_written() == 1 }
 
   chosen = divisor_for(settings, baud)
   var driver = Driver {
@@ -101,18 +105,22 @@ pub fn Driver.on_interrupt(edit self) uses Uart {
   // It moves all that it can in both directions, and no more than the port's queues allow.
   claim Uart.read_status.calls.size == 1
   claim every Uart.read_status returned found {
-    Uart.read_data.calls.size == (old self).entries_to_take(found)
+    Uart.read_data.calls.size == min((old self).entries_due(found), (old self).receive_room())
       and given_to_port().size == min((old self).unsent().size, 16 - ((found >> 8) & 0x1f))
   }
 
-  // A late interrupt lowers the trigger level, in the port as well as here.
+  // A late interrupt lowers the trigger level, unless what it finds may be a backlog.
   claim if old @receiver.flow is :flowing {
     every Uart.read_status returned found {
       leaves_room((old self).trigger_level(), found & 0x1f, @trigger_level())
     }
   }
 
-  claim @trigger_level() == (last_trigger_written() else (old self).trigger_level())
+  claim every Uart.read_status returned found {
+    @receiver.flow == (old self).flow_after_interrupt(found)
+  }
+
+  claim if Uart.write_line called { @has_fresh_tuning() }
 
   status = Uart.read_status()
   @receiver.serve(status)
@@ -129,7 +137,14 @@ pub fn Driver.read(edit self, edit buffer: [u8]) -> Received uses Uart {
   claim if result is :fault(fault) { fault.position == (old self).position() }
   claim @position() == (old self).position() + bytes_in(result)
   claim Uart.read_data never called and Uart.write_data never called
-  claim identical(@sender, old @sender)
+  claim identical(@sender, old @sender) and identical(@receiver.tuner, old @receiver.tuner)
+
+  // One free place is enough to end a pause.
+  claim if old @receiver.flow is :paused and @receive_room() > 0 {
+    @receiver.flow is :catching_up
+  } else {
+    @receiver.flow == old @receiver.flow
+  }
 
   received = @receiver.read(edit buffer)
   @update_causes()
@@ -165,6 +180,11 @@ pub fn Driver.set_speed(edit self, baud: u32) fails UnreachableSpeed uses Uart {
   claim given_to_port() + @unsent() == (old self).unsent()
   claim Uart.read_data never called and @unread() == (old self).unread()
   claim @position() == (old self).position()
+  claim if Uart.write_line called {
+    @has_fresh_tuning() and (@receiver.flow is :paused) == (old @receiver.flow is :paused)
+  } else {
+    identical(@receiver, old @receiver)
+  }
 
   @sender.request_speed(divisor_for(@settings, baud))
   @serve_sender(Uart.read_status())
@@ -199,11 +219,32 @@ spec fn Driver.receive_room(self) -> Int {
   @receiver.inbox.room()
 }
 
-// All that fits, once the queue (bits 0 to 4) has reached its level or there's a silence (bit 5).
-spec fn Driver.entries_to_take(self, status: u16) -> Int {
+// The whole queue (bits 0 to 4), once it has reached its level or there's a silence (bit 5).
+spec fn Driver.entries_due(self, status: u16) -> Int {
   waiting = Int(status & 0x1f)
-  is_due = waiting >= @trigger_level() or (status & 0x20) != 0
-  if is_due { min(waiting, @receive_room()) } else { 0 }
+  if waiting >= @trigger_level() or (status & 0x20) != 0 { waiting } else { 0 }
+}
+
+// Only entries that don't fit start a pause, and the first batch that does fit ends the catching
+// up.
+spec fn Driver.flow_after_interrupt(self, status: u16) -> Flow {
+  due = @entries_due(status)
+  if @receiver.flow is :paused or due > @receive_room() {
+    :paused
+  } else if Uart.write_line called {
+    :catching_up
+  } else if due > 0 {
+    :flowing
+  } else {
+    @receiver.flow
+  }
+}
+
+// It's back at the safest level, remembers no delays, and takes its next batch for a backlog.
+spec fn Driver.has_fresh_tuning(self) -> Bool {
+  @trigger_level() == 1
+    and identical(@receiver.tuner, Tuner.new())
+    and @receiver.flow is not :flowing
 }
 
 // The port has said that nothing is queued (bits 8 to 12) or on the wire (bit 13), and it has been

@@ -1,3 +1,5 @@
+import ../simulator { Simulator }
+import ../uart { Uart }
 import ./board { Board, counting }
 
 fn board_at_top_level() -> Board {
@@ -114,5 +116,32 @@ test "bytes that were waiting for the old level aren't mistaken for a late inter
   board.run(100)
   board.set_speed(9600)
   board.settle()
+  expect board.uart.trigger_level == 14
+}
+
+test "opening replaces a boot loader's level, and doesn't take its backlog for a late interrupt" {
+  var port = Simulator.new()
+  with Uart = edit port { Uart.write_trigger(16) }
+  port.peer_sends(counting(20))
+  port.advance(200)
+  var board = Board.with_port(port)
+  expect board.uart.trigger_level == 1
+  board.receive_burst(counting(200))
+  expect board.uart.trigger_level == 14
+}
+
+test "the level is kept while a new speed is waiting, and delays are forgotten once it's set" {
+  var board = board_at_top_level()
+  board.write_all(counting(40))
+  board.set_speed(9600)
+  expect board.uart.trigger_level == 14
+
+  board.uart.peer_sends(counting(17))
+  board.uart.advance(170)
+  board.interrupt()
+  expect board.driver.is_changing_speed() and board.uart.trigger_level == 1
+
+  board.settle()
+  board.receive_burst(counting(200))
   expect board.uart.trigger_level == 14
 }
