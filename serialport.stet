@@ -48,6 +48,10 @@ pub unique type Driver<receive_size, send_size> {
   claim every pub method {
     @trigger_level() == (last_trigger_written() else (old self).trigger_level())
   }
+  claim every pub method { @causes == (last_causes_written() else old @causes) }
+  claim every pub method {
+    if (old self).has_right_causes() { @has_right_causes() and @leaves_nothing_waiting() }
+  }
   claim every pub method {
     before Uart.write_line(_, parity) { parity == old @settings.parity }
   }
@@ -70,6 +74,11 @@ pub fn Driver.open(settings: Settings, baud: u32) -> Driver<receive_size, send_s
   claim before Uart.write_line(_, parity) { parity == settings.parity }
   claim if succeeds { result.changed_speed_if_idle([]) }
   claim if succeeds { result.has_fresh_tuning() and last_trigger_written() == 1 }
+  claim if succeeds {
+    result.has_right_causes() and result.leaves_nothing_waiting()
+  }
+
+  claim if succeeds { last_causes_written() == result.causes }
 
   chosen = divisor_for(settings, baud)
   var driver = Driver {
@@ -121,6 +130,11 @@ pub fn Driver.on_interrupt(edit self) uses Uart {
   }
 
   claim if Uart.write_line called { @has_fresh_tuning() }
+
+  // It doesn't starve the caller. Only a new speed, by lowering the level, can bring it right back.
+  claim if Uart.write_line never called {
+    every Uart.read_status returned found { not @is_still_interrupted(found) }
+  }
 
   status = Uart.read_status()
   @receiver.serve(status)
@@ -247,6 +261,31 @@ spec fn Driver.has_fresh_tuning(self) -> Bool {
     and @receiver.flow is not :flowing
 }
 
+// The interrupts that are enabled: bit 0 to receive, bit 1 for room to send, and bit 2 for an idle
+// wire.
+spec fn Driver.has_right_causes(self) -> Bool {
+  receiving = if @receiver.flow is :paused { 0 } else { 1 }
+  sending = if @unsent() != [] { 2 } else if @is_changing_speed() { 4 } else { 0 }
+  @causes == receiving + sending
+}
+
+// For whatever the driver could take, has to send or has to change, an interrupt is enabled.
+spec fn Driver.leaves_nothing_waiting(self) -> Bool {
+  (@receive_room() == 0 or (@causes & 1) != 0)
+    and (@unsent() == [] or (@causes & 2) != 0)
+    and (not @is_changing_speed() or (@causes & 6) != 0)
+}
+
+// By the data sheet, a port that had this status would interrupt after what this call has done,
+// even if no time had passed.
+spec fn Driver.is_still_interrupted(self, status: u16) -> Bool {
+  waiting = (status & 0x1f) - Uart.read_data.calls.size
+  queued = ((status >> 8) & 0x1f) + given_to_port().size
+  ((@causes & 1) != 0 and (waiting >= @trigger_level() or (waiting > 0 and (status & 0x20) != 0)))
+    or ((@causes & 2) != 0 and queued <= 4)
+    or ((@causes & 4) != 0 and queued == 0 and (status & 0x2000) == 0)
+}
+
 // The port has said that nothing is queued (bits 8 to 12) or on the wire (bit 13), and it has been
 // given nothing since.
 spec fn is_wire_idle() -> Bool {
@@ -268,6 +307,10 @@ spec fn Driver.requested_divisor(self) -> Divisor? {
 
 spec fn last_trigger_written() -> Int? {
   Uart.write_trigger.calls.last().map(call => Int(call.args.level))
+}
+
+spec fn last_causes_written() -> u8? {
+  Uart.write_interrupts.calls.last().map(call => call.args.causes)
 }
 
 spec fn is_reachable(settings: Settings, baud: u32) -> Bool {
@@ -298,6 +341,8 @@ fn Driver.serve_sender(edit self, status: u16) {
 fn Driver.needed_causes(self) -> u8 { @receiver.needed_causes() | @sender.needed_causes() }
 
 fn Driver.update_causes(edit self) {
+  claim @has_right_causes()
+
   causes = @needed_causes()
   if causes != @causes {
     Uart.write_interrupts(causes)
