@@ -55,6 +55,9 @@ pub unique type Driver<receive_size, send_size> {
   claim every pub method {
     before Uart.write_line(_, parity) { parity == old @settings.parity }
   }
+  claim every pub method {
+    before Uart.write_data(_) { has_send_room() }
+  }
 
 // Takes over the port. Whatever it has already received will be delivered, and whatever it's still
 // sending, as a boot loader may have left it, is finished before the speed is set.
@@ -69,6 +72,7 @@ pub fn Driver.open(settings: Settings, baud: u32) -> Driver<receive_size, send_s
   claim if succeeds { result.settings == settings }
   claim Uart.read_data never called and Uart.write_data never called
   claim fails == not is_reachable(settings, baud)
+  claim if fails { wrote_no_settings() }
   claim if succeeds { is_best(settings, baud, result.requested_divisor()) }
   claim before Uart.write_line(chosen, _) { is_wire_idle() and is_best(settings, baud, chosen) }
   claim before Uart.write_line(_, parity) { parity == settings.parity }
@@ -184,7 +188,7 @@ pub fn Driver.write(edit self, bytes: [u8]) -> Size uses Uart {
 // change is still waiting, this one replaces it.
 pub fn Driver.set_speed(edit self, baud: u32) fails UnreachableSpeed uses Uart {
   claim fails == not is_reachable(@settings, baud)
-  claim if fails { identical(self, old self) and Uart.write_line never called }
+  claim if fails { identical(self, old self) and wrote_no_settings() }
   claim if succeeds { is_best(@settings, baud, @requested_divisor()) }
   claim if succeeds { @changed_speed_if_idle((old self).unsent()) }
   claim before Uart.write_line(chosen, _) {
@@ -286,6 +290,12 @@ spec fn Driver.is_still_interrupted(self, status: u16) -> Bool {
     or ((@causes & 4) != 0 and queued == 0 and (status & 0x2000) == 0)
 }
 
+// The bytes that the port last said were queued (bits 8 to 12), and those that it has been given,
+// leave a place free.
+spec fn has_send_room() -> Bool {
+  last Uart.read_status returned status and ((status >> 8) & 0x1f) + Uart.write_data.calls.size < 16
+}
+
 // The port has said that nothing is queued (bits 8 to 12) or on the wire (bit 13), and it has been
 // given nothing since.
 spec fn is_wire_idle() -> Bool {
@@ -303,6 +313,12 @@ spec fn Driver.changed_speed_if_idle(self, held: [u8]) -> Bool {
 // The divisor that's waiting to be set, or else the one that this call has set.
 spec fn Driver.requested_divisor(self) -> Divisor? {
   @sender.next_divisor else Uart.write_line.calls.last().map(call => call.args.divisor)
+}
+
+spec fn wrote_no_settings() -> Bool {
+  Uart.write_line never called
+    and Uart.write_trigger never called
+    and Uart.write_interrupts never called
 }
 
 spec fn last_trigger_written() -> Int? {
