@@ -33,7 +33,11 @@ pub type Tuner {
   longest_short_burst: Level = 1,
 } where prompt_interrupts < patience and short_bursts < short_bursts_needed
 
-pub fn Tuner.new() -> Tuner { Tuner {} }
+pub fn Tuner.new() -> Tuner {
+  claim result.level == 1 and result.caution() == 0
+
+  Tuner {}
+}
 
 pub fn Tuner.observe(edit self, batch: Batch) {
   claim leaves_room(old @level, batch.size, @level)
@@ -41,6 +45,8 @@ pub fn Tuner.observe(edit self, batch: Batch) {
 
   // One good interrupt never undoes what was learned from a late one.
   claim @level <= old @level + 1
+  claim @has_learned(old self, batch.size, batch.overran) and @level <= @ceiling()
+  claim if not batch.starts_burst { @level == min(old @level + 1, @ceiling()) }
 
   @note_delay(batch)
   @level = min(@level_for_traffic(batch), max_level - @worst_delay)
@@ -50,6 +56,18 @@ pub fn Tuner.observe(edit self, batch: Batch) {
 // find two places free, or else no level would.
 pub spec fn leaves_room(level: Int, found: Int, next_level: Int) -> Bool {
   next_level + (found - level) <= 14 or next_level == 1
+}
+
+// The worst recent delay, in 256ths of a byte.
+pub spec fn Tuner.caution(self) -> Int { 256 * @worst_delay - @prompt_interrupts }
+
+// The highest level at which that delay would leave two places free.
+pub spec fn Tuner.ceiling(self) -> Int { 14 - @caution().ceil_div(256) }
+
+// A delay counts in full at once, and fades by a 256th of a byte with each later batch.
+pub spec fn Tuner.has_learned(self, before: Tuner, found: Int, overran: Bool) -> Bool {
+  delay = if overran { 13 } else { min(max(found - before.level, 0), 13) }
+  @caution() == max(before.caution() - 1, 256 * delay)
 }
 
 fn Tuner.note_delay(edit self, batch: Batch) {

@@ -1,3 +1,5 @@
+import random
+
 // Interrupts in the middle of a stream, each served this many bytes late.
 fn Tuner.stream(edit self, interrupts: Int, delay: Int) {
   for _ in 0..interrupts { @observe(Batch { size: @level + delay }) }
@@ -37,4 +39,59 @@ test "four short bursts in a row lower the level to the longest of them" {
   expect tuner.level == 14
   tuner.observe(Batch { size: 1, starts_burst: true })
   expect tuner.level == 5
+}
+
+// The rules in NOTES.md, worked out from the whole history.
+type Model { level: Int = 1, delays: List<Int> = [], short_bursts: List<Int> = [] }
+
+fn Model.observe(edit self, batch: Batch) {
+  @delays.push(if batch.overran { 13 } else { (batch.size - @level).clamp(0, 13) })
+  if batch.starts_burst and batch.size < @level {
+    @short_bursts.push(batch.size)
+  } else {
+    @short_bursts.clear()
+  }
+
+  if not batch.starts_burst { @level += 1 }
+  if @short_bursts.size == 4 {
+    @level = min(@level, @short_bursts.max() else panic("there are four"))
+    @short_bursts.clear()
+  }
+
+  for at, delay in @delays {
+    later_interrupts = @delays.size - 1 - at
+    @level = min(@level, 14 - max(delay - later_interrupts / 256, 0))
+  }
+}
+
+test "the level follows the rules through long runs, with rare delays" {
+  var rng = random.new(each(0..12)), tuner = Tuner.new(), model = Model {}
+  for _ in 0..100 {
+    // Each kind of traffic lasts for a while, or the level would never settle.
+    is_stream = rng.below(2) == 0
+    longest = 1 + rng.below(14)
+    for _ in 0..rng.below(30) {
+      size = if rng.below(200) == 0 {
+        tuner.level + rng.below(17 - tuner.level)
+      } else if is_stream {
+        tuner.level
+      } else {
+        min(1 + rng.below(longest), tuner.level)
+      }
+
+      batch = Batch { size, starts_burst: not is_stream, overran: rng.below(3000) == 0 }
+      tuner.observe(batch)
+      model.observe(batch)
+      expect tuner.level == model.level
+    }
+  }
+}
+
+test "the level follows the rules for any batches" (batches: List<Batch>) {
+  var tuner = tuner_at_top(), model = Model { level: 14 }
+  for batch in batches {
+    tuner.observe(batch)
+    model.observe(batch)
+    expect tuner.level == model.level
+  }
 }
