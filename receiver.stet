@@ -65,11 +65,13 @@ fn take_entries<n>(edit inbox: Inbox<n>, count: Size) -> u16 {
   require count <= inbox.room()
   claim inbox.unread() == (old inbox).unread() + taken_from_port()
   claim inbox.position == old inbox.position and Uart.read_data.calls.size == count
+  claim records_flags(result)
 
   var flags: u16 = 0
   for taken in 0..count {
     invariant inbox.room() == (old inbox).room() - taken and inbox.position == old inbox.position
     invariant inbox.unread() == (old inbox).unread() + taken_from_port()
+    invariant records_flags(flags)
 
     entry = Uart.read_data()
     inbox.push(entry)
@@ -103,4 +105,14 @@ pub fn Receiver.read(edit self, edit buffer: [u8]) -> Received {
 // The meaning of the entries that this call has taken from the port.
 pub spec fn taken_from_port() -> [Event] {
   events_of(Uart.read_data.calls.map(call => call.result else 0))
+}
+
+// One of those entries had this flag.
+pub spec fn took_flag(flag: u16) -> Bool {
+  any Uart.read_data returned entry { (entry & flag) != 0 }
+}
+
+spec fn records_flags(flags: u16) -> Bool {
+  ((flags & uart.entry_overrun) != 0) == took_flag(uart.entry_overrun)
+    and ((flags & uart.entry_starts_burst) != 0) == took_flag(uart.entry_starts_burst)
 }

@@ -7,7 +7,7 @@ must only panic explicitly
 
 import ./divisor { Divisor }
 import ./inbox { bytes_in, frames_in, reported }
-import ./receiver { Flow, Receiver, taken_from_port }
+import ./receiver { Flow, Receiver, taken_from_port, took_flag }
 import ./sender { Sender, given_to_port }
 import ./tuner { Tuner, leaves_room }
 import ./uart { Parity, Uart }
@@ -127,6 +127,10 @@ pub fn Driver.on_interrupt(edit self) uses Uart {
     every Uart.read_status returned found {
       leaves_room((old self).trigger_level(), found & 0x1f, @trigger_level())
     }
+  }
+
+  claim if Uart.write_line never called {
+    last Uart.read_status returned found and @is_tuned(old self, found)
   }
 
   claim every Uart.read_status returned found {
@@ -255,6 +259,21 @@ spec fn Driver.flow_after_interrupt(self, status: u16) -> Flow {
     :flowing
   } else {
     @receiver.flow
+  }
+}
+
+// Every batch that isn't a backlog is learned from, and nothing else is.
+spec fn Driver.is_tuned(self, before: Driver<receive_size, send_size>, status: u16) -> Bool {
+  due = before.entries_due(status)
+  tuner = @receiver.tuner
+  overran = took_flag(uart.entry_overrun) or (due == 16 and before.receive_room() < 16)
+  if due > 0 and before.receiver.flow is :flowing {
+    tuner.has_learned(before.receiver.tuner, due, overran)
+      and tuner.level <= tuner.ceiling()
+      and (took_flag(uart.entry_starts_burst)
+        or tuner.level == min(before.trigger_level() + 1, tuner.ceiling()))
+  } else {
+    identical(tuner, before.receiver.tuner)
   }
 }
 

@@ -33,6 +33,17 @@ test "an overrun drops the level to 1" {
   expect board.uart.trigger_level == 1
 }
 
+test "so does an overrun in the middle of the handler, which leaves the queue less than full" {
+  var board = board_at_top_level()
+  board.uart.peer_sends(counting(24))
+  board.uart.advance(140)
+  for _ in 0..=4 { board.uart.stall_next_access(0) }
+  board.uart.stall_next_access(100)
+  board.interrupt()
+  board.settle()
+  expect board.faults().size == 1 and board.uart.trigger_level == 1
+}
+
 test "a delay costs one loss, even if there's no room for the entry that marks it" {
   unread = each(17..=32)
   var board = board_at_top_level()
