@@ -48,6 +48,7 @@ pub fn Inbox.push(edit self, entry: u16) {
 pub fn Inbox.read(edit self, edit buffer: [u8]) -> Received {
   claim (old self).unread() == reported(result, buffer) + @unread()
   claim (result is :nothing) == ((old self).unread() == [])
+  claim (result is :bytes(_)) == ((old self).unread().first() is some(:intact(_)))
   claim if result is :bytes(count) { count <= buffer.size and (count > 0 or buffer.is_empty()) }
   claim if result is :fault(fault) { fault.position == old @position }
   claim @position == old @position + bytes_in(result)
@@ -60,6 +61,7 @@ pub fn Inbox.read(edit self, edit buffer: [u8]) -> Received {
 
   if @entries.size == 0 { return :nothing }
   entry = @entries.item(0)
+  proof first_event(@entries.items())
   if (entry & spoiled) == 0 { return :bytes(@read_run(edit buffer)) }
 
   kind = fault_in(entry)
@@ -171,3 +173,11 @@ proof fn events_split(entries: [u16], at: Int) {
 }
 
 proof fn one_frame_each(entries: [u16]) { claim frames_in(events_of(entries)) == entries.size }
+
+proof fn first_event(entries: [u16]) {
+  require entries.size > 0
+  claim events_of(entries) == events_in(entries[0]) + events_of(entries[1..])
+  claim events_of(entries).first() == events_in(entries[0]).first()
+
+  events_split(entries, 1)
+}

@@ -36,3 +36,10 @@ test "what doesn't fit in the caller's buffer is kept" {
   expect inbox.read(edit buffer) == :bytes(2) and buffer.starts_with("ab")
   expect inbox.read(edit buffer) == :bytes(1) and buffer.starts_with("c")
 }
+
+test "a fault is reported even to an empty buffer" {
+  var inbox = inbox_of([0x961]), buffer = [u8(0); 2]
+  expect inbox.read(edit buffer[..0]) == fault_at(0, :parity_error('a'))
+  expect inbox.read(edit buffer[..0]) == fault_at(1, :overrun)
+  expect inbox.read(edit buffer[..0]) == :nothing
+}

@@ -155,6 +155,7 @@ pub fn Driver.on_interrupt(edit self) uses Uart {
 pub fn Driver.read(edit self, edit buffer: [u8]) -> Received uses Uart {
   claim (old self).unread() == reported(result, buffer) + @unread()
   claim (result is :nothing) == ((old self).unread() == [])
+  claim (result is :bytes(_)) == ((old self).unread().first() is some(:intact(_)))
   claim if result is :bytes(count) { count <= buffer.size and (count > 0 or buffer.is_empty()) }
   claim if result is :fault(fault) { fault.position == (old self).position() }
   claim @position() == (old self).position() + bytes_in(result)
