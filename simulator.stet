@@ -168,6 +168,9 @@ pub Simulator is Uart {
   }
 
   fn write_line(edit self, divisor: Divisor, parity: Parity) {
+    // The tests rely on this panic to catch a byte that's ruined by a new speed.
+    claim old @send_queue.size == 0 and old @outgoing.carries is none
+
     // This is checked before any stall, which could only help a driver that's too early.
     if @is_sending() { panic("the speed was changed while a byte was being sent") }
     @begin_access()
