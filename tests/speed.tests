@@ -48,6 +48,12 @@ test "every usual speed is reached, at once or after the bytes before it" {
   expect board.uart.departures == sent_at(1, first) + sent_at(divisor, "next")
 }
 
+test "there's no parity unless the caller chooses one" with Uart = Simulator.new() {
+  Uart.write_line(1, :even)
+  _ = Driver<16, 16>.open(Settings { clock_hz: 1_843_200 }, 9600)
+  expect Uart.parity == :no_parity
+}
+
 test "a new speed keeps the parity" with Uart = Simulator.new() {
   parity = each(uart.Parity.all)
   var driver = Driver<16, 16>.open(Settings { ..settings, parity }, 115_200)
