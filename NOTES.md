@@ -4,7 +4,7 @@
 - **What is the tolerance?** The spec gives none. It's 2% here, and a caller can choose another.
 - **Does a speed change fail or wait while bytes are being sent?** Here it waits, and the call doesn't block.
 - **Is a byte that's arriving also "leaving the wire"?** Here only bytes being sent hold up a speed change, since a peer that never pauses would hold it up for ever. The invented port finishes an arriving byte at the speed at which it began.
-- **How late is "late"?** Here it's measured in the bytes that arrive while the interrupt waits. The level is lowered if that left fewer than two of the sixteen places free.
+- **How late is "late"?** Here it's measured by how many bytes past the trigger level the handler finds the queue, since the driver has no clock. The level is lowered if that left fewer than two of the sixteen places free. So a late interrupt for a silence only counts if the queue has passed the level by then.
 - **Are framing errors line errors?** The spec doesn't list them, but a byte with no stop bit isn't intact, so they're reported as parity errors are.
 
 ## Rules that must always hold
@@ -15,6 +15,9 @@
 5. Every byte that the driver accepts from me is sent once, in order, at the speed that I had asked for when I wrote it.
 6. After a late interrupt, the trigger level leaves room for that delay to happen again.
 7. I'm not interrupted for every byte of a stream, and the last bytes of a message are never left stuck in the port.
+8. The driver never leaves bytes to be lost in the port while its buffer has room for them.
+9. A speed change that's waiting is made once the wire is idle.
+10. A full buffer doesn't keep the processor in the handler.
 
 ## Other rules
 - A frame has eight data bits and one stop bit. The parity is chosen by `open`, and doesn't change.
@@ -25,7 +28,7 @@
 - A second `set_speed` replaces one that's still waiting.
 - If two divisors are equally close, the faster is used.
 - The trigger level is from 1 to 14. It starts at 1, and starts again there after each speed change.
-- It rises by one whenever a burst needs another interrupt. After four bursts in a row that were too short to reach it, it falls to the longest of them.
+- It rises by one whenever a burst needs another interrupt, and a burst whose start doesn't fit in the buffer counts as that. After four bursts in a row that were too short to reach it, it falls to the longest of them.
 - It's never above 14 less the worst recent delay, in bytes. An overrun counts as a delay of 13, and a delay is forgotten by one byte for each 256 interrupts that are served sooner.
 - A late interrupt that finds the port's queue full, and can't take all of it, counts as an overrun, since it can't see whether there was one.
-- The first batch of bytes after a full buffer, `open` or a speed change may be a backlog, so it doesn't count as a late interrupt.
+- After `open`, a speed change or a batch of bytes that didn't fit in the buffer, the port may hold a backlog. So batches don't move the level, even if they show an overrun, until after one has fitted.

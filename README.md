@@ -73,18 +73,40 @@ A stream that's served on time costs one interrupt and 15 register reads for eve
 
 ## What's proved
 These hold whatever the port's registers say, for buffer sizes of `<16, 16>`, `<100, 37>` and `<256, 256>`. To cover another pair, add it to proved.stet.
+
+**Receiving**
 - Every byte and fault that's taken from the port is given to `read`'s caller once and in order, with the right position, and a spoiled byte is never given as an intact one. `read` returns `:nothing` only when the driver holds nothing.
+- At the trigger level or after a silence, an interrupt takes all that the port holds, or as much as fits. Each unread byte or break takes one place in the buffer.
+- The receive interrupt is only off while every place is taken. The `read` that frees one turns it on again.
+
+**Sending**
 - Every byte that `write` accepts is either still held or has been given to the port, once and in order. `write` accepts all that fits, and nothing while a speed change is waiting.
-- An interrupt gives the port as many bytes as its queue has room for. At the trigger level or after a silence, it takes as many as the driver has room for, unless receiving is paused because the buffer filled.
-- A speed is refused exactly when no divisor matches it within tolerance, and a refused `set_speed` leaves the driver and the speed as they were. Otherwise the closest divisor is the one that's set, or waiting to be.
+- An interrupt gives the port as many bytes as its queue has room for, and no call gives it more. While the driver holds bytes, the interrupt for room in that queue is on.
+
+**The speed**
+- A speed is refused exactly when no divisor matches it within the tolerance that was given to `open`. A refusal leaves the driver, and the port's speed, trigger level and interrupts, as they were. Otherwise the closest divisor, or the faster of two, is the one that's set or waiting to be. It's set with the parity that was given to `open`.
 - The speed is only set when the driver has no bytes to send, the port has said that its queue and the wire are empty, and it has been given nothing since.
-- After an interrupt, the trigger level is low enough that the same delay would leave two places free, or else it's 1. That leaves out the first batch of bytes after a full buffer, `open` or a speed change, which may be a backlog.
-- The handler always returns, and no call allocates, if the same is true of the board's `Uart`.
+- A waiting change is made by the first interrupt that finds all that to be so, or at once by `open` or `set_speed`. Until then, an interrupt that leads to it is on.
+
+**The trigger level**
+- After each call, the last level written to the port is the one that `trigger_level()` reports. It's 1 after `open` and after a speed change.
+- After an interrupt that finds the queue past its level, the level is low enough that being as far past it again would leave two places free, or else it's 1. It drops to 1 if the interrupt finds an overrun, or a full queue that it can't empty.
+- Until the next speed change, that delay is forgotten by just one byte for each 256 later batches. Up to the limit that this sets, the level rises by one with each batch in which no burst starts.
+- Those last two leave out backlogs, and nothing else. After `open`, a speed change or a batch that didn't fit in the buffer, the backlog is every batch up to and including the first that fits.
+
+**The handler**
+- It always returns, and no call allocates, if the same is true of the board's `Uart`.
+- Unless it has just changed the speed, it leaves the port with no reason to interrupt until more has happened on the wires. So a full buffer doesn't keep the processor in the handler.
+
+### Where the proofs stop
+Each is about one call, and the registers that it reads and writes. They take it that calls don't overlap, that nothing else writes to the port, and that the board calls `on_interrupt` when the port interrupts. Nothing checks those. They say nothing of time or of the wires, and take the meaning of the registers from uart.stet.
 
 ## What's only tested
-The tests run the driver on the simulator, with generated traffic, late interrupts, slow readers and stalls between register accesses, and compare what it reports with what happened on the wires. Only they show that:
-- The right interrupts are enabled and a pause ends, so no byte and no speed change is left waiting, and a full buffer doesn't keep the processor in the handler.
-- An overrun's mark is where bytes were really lost, which also relies on the port following its data sheet.
-- The trigger level rises for streams, settles on the length of bursts, drops to 1 after an overrun, and recovers once the delays stop.
+The tests run the driver on the simulator, with generated traffic, late interrupts, slow readers and stalls between register accesses, and compare what it reports with what happened on the wires. They also compare the trigger level with a plain model of its rules. Only they show that:
+- On a port that follows its data sheet, the calls add up: every byte is delivered or sent in the end, at the right speed.
+- An overrun's mark is where bytes were really lost. With prompt interrupts, a byte is lost only when both the driver's buffer and the port's are full.
+- The trigger level settles on the length of bursts, and a stream takes one interrupt for every 14 bytes.
+- The tolerance is 2% by default, and there's no parity.
 
+## What's checked at run time
 The driver's indexes and arithmetic are proved not to panic, short of receiving 2^63 bytes. It checks at run time that the status register never counts more than sixteen bytes in a queue, and panics if it does.
