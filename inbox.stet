@@ -88,11 +88,9 @@ fn Inbox.read_run(edit self, edit buffer: [u8]) -> Size {
 
     entry = @entries.item(count)
     if (entry & spoiled) != 0 { break }
-    spec before = buffer[..count]
     buffer[count] = u8(entry & 0xff)
     is_before_loss = (entry & uart.entry_overrun) != 0
     count += 1
-    proof one_more_intact(entries[..count - 1], before, entry)
   }
 
   proof events_split(entries, count)
@@ -161,12 +159,6 @@ pub spec fn bytes_in(received: Received) -> Int {
   }
 }
 
-proof fn one_more_intact(entries: [u16], bytes: [u8], entry: u16) {
-  require events_of(entries) == all_intact(bytes), (entry & spoiled) == 0
-  claim events_of(entries + [entry])
-    == all_intact(bytes + [u8(entry & 0xff)]) + owed((entry & uart.entry_overrun) != 0)
-}
-
 proof fn events_split(entries: [u16], at: Int) {
   require 0 <= at <= entries.size
   claim events_of(entries) == events_of(entries[..at]) + events_of(entries[at..])
@@ -178,6 +170,4 @@ proof fn first_event(entries: [u16]) {
   require entries.size > 0
   claim events_of(entries) == events_in(entries[0]) + events_of(entries[1..])
   claim events_of(entries).first() == events_in(entries[0]).first()
-
-  events_split(entries, 1)
 }
