@@ -86,12 +86,12 @@ These hold whatever the port's registers say, for buffer sizes of `<16, 16>`, `<
 **The speed**
 - A speed is refused exactly when no divisor matches it within the tolerance that was given to `open`. A refusal leaves the driver, and the port's speed, trigger level and interrupts, as they were. Otherwise the closest divisor, or the faster of two, is the one that's set or waiting to be. It's set with the parity that was given to `open`.
 - The speed is only set when the driver has no bytes to send, the port has said that its queue and the wire are empty, and it has been given nothing since.
-- A waiting change is made by the first interrupt that finds all that to be so, or at once by `open` or `set_speed`. Until then, an interrupt that leads to it is on.
+- A waiting change is made by the first interrupt that finds all that to be so, or at once if `open` or `set_speed` does. Until then, an interrupt that leads to it is on.
 
 **The trigger level**
 - After each call, the last level written to the port is the one that `trigger_level()` reports. It's 1 after `open` and after a speed change.
 - After an interrupt that finds the queue past its level, the level is low enough that being as far past it again would leave two places free, or else it's 1. It drops to 1 if the interrupt finds an overrun, or a full queue that it can't empty.
-- Until the next speed change, that delay is forgotten by just one byte for each 256 later batches. Up to the limit that this sets, the level rises by one with each batch in which no burst starts.
+- Until the next speed change, that delay is forgotten by just one byte for each 256 later batches, and up to the limit that this sets, the level rises by one with each batch in which no burst starts.
 - Those last two leave out backlogs, and nothing else. After `open`, a speed change or a batch that didn't fit in the buffer, the backlog is every batch up to and including the first that fits.
 
 **The handler**
@@ -106,7 +106,7 @@ The tests run the driver on the simulator, with generated traffic, late interrup
 - On a port that follows its data sheet, the calls add up: every byte is delivered or sent in the end, at the right speed.
 - An overrun's mark is where bytes were really lost. With prompt interrupts, a byte is lost only when both the driver's buffer and the port's are full.
 - The trigger level settles on the length of bursts, and a stream takes one interrupt for every 14 bytes.
-- The tolerance is 2% by default, and there's no parity.
+- The defaults are a tolerance of 2% and no parity.
 
 ## What's checked at run time
 The driver's indexes and arithmetic are proved not to panic, short of receiving 2^63 bytes. It checks at run time that the status register never counts more than sixteen bytes in a queue, and panics if it does.
