@@ -113,6 +113,29 @@ test "a slow reader isn't mistaken for a late interrupt" {
   expect board.faults().size == 1 and board.uart.trigger_level == 14
 }
 
+test "a delay costs one loss, even if the reader is so far behind that no batch fits" {
+  var board = board_at_top_level()
+  board.uart.peer_sends(counting(1500))
+  board.run(380)
+
+  // The reader keeps pace with the line, 38 bytes behind it, and the two buffers hold 48.
+  for read in 0..1200 {
+    if read == 200 { board.latency = 30 }
+    board.run(10)
+    expect board.read(1)
+  }
+
+  board.settle()
+  expect board.faults().size == 1 and board.reports == board.expected_reports()
+}
+
+test "the first interrupt after opening can be late too" {
+  var board = Board.new()
+  board.latency = 150
+  for _ in 0..2 { board.receive_burst(counting(17)) }
+  expect board.faults() == []
+}
+
 test "a new speed starts again from the safest level" {
   var board = board_at_top_level()
   board.write_all(counting(each(0, 40)))
