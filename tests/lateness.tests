@@ -1,0 +1,67 @@
+// Compares the trigger level with how late each interrupt really was, which only the test knows.
+
+import random
+import ../uart { Uart }
+import ./board { Board, counting }
+
+fn Board.entries_in_port(edit self) -> Int {
+  uart.received_count(with Uart = edit @uart { Uart.read_status() })
+}
+
+// Lets a bit's time pass. If the port interrupts, this serves it late, and checks that the same
+// delay couldn't fill the queue at the new level.
+fn Board.tick_and_check(edit self, latency: Size) {
+  @uart.advance(1)
+  if not @uart.is_interrupting() { return }
+
+  held = @entries_in_port()
+  earlier_arrivals = @uart.arrivals.size
+  @uart.advance(latency)
+
+  // A queue that's nearly full already can't show how many more bytes arrived.
+  arrived = if held <= 13 {
+    @uart.arrivals.size - earlier_arrivals
+  } else {
+    @entries_in_port() - held
+  }
+
+  @interrupt()
+  expect @uart.trigger_level == 1 or @uart.trigger_level + arrived < uart.queue_size
+}
+
+test "however a stream is read, the level leaves room for each delay to happen again" (seed: u64) {
+  var rng = random.new(seed), board = Board.new()
+  board.receive_burst(counting(rng.below(200)))
+  board.uart.peer_sends(counting(400))
+
+  // The reader starts behind, and then takes records at about the speed of the line.
+  record_size = 1 + rng.below(16)
+  board.run(rng.below(500))
+  var latency = 0
+  for _ in 0..3000 {
+    if rng.below(300) == 0 { latency = rng.below(170) }
+    if rng.below(10 * record_size) == 0 { _ = board.read(record_size) }
+    if rng.below(2000) == 0 { board.set_speed(115_200) }
+    board.tick_and_check(latency)
+  }
+}
+
+test "however the traffic is read, interrupts that are served within a frame aren't taken for late" (
+  seed: u64,
+) {
+  var rng = random.new(seed), board = Board.new()
+  board.receive_burst(counting(rng.below(200)))
+  board.latency = rng.below(10)
+  for _ in 0..200 {
+    match rng.below(10) {
+      0 => board.uart.peer_sends(counting(rng.below(60)))
+      1 => board.uart.peer_pauses(rng.below(80))
+      2..=5 => _ = board.read(rng.below(20))
+      else => board.run(rng.below(100))
+    }
+  }
+
+  board.settle()
+  board.receive_burst(counting(200))
+  expect board.uart.trigger_level == 14
+}
