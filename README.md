@@ -90,9 +90,9 @@ These hold whatever the port's registers say, for buffer sizes of `<16, 16>`, `<
 
 **The trigger level**
 - After each call, the last level written to the port is the one that `trigger_level()` reports. It's 1 after `open` and after a speed change.
-- After an interrupt that finds the queue past its level, the level is low enough that being as far past it again would leave two places free, or else it's 1. It drops to 1 if the interrupt finds an overrun, or a full queue that it can't empty.
+- After an interrupt that finds the queue past its level, the level is low enough that being as far past it again would leave two places free, or else it's 1. It drops to 1 if the interrupt finds an overrun, or is two bytes late to a full queue that it can't empty.
 - Until the next speed change, that delay is forgotten by just one byte for each 256 later batches, and up to the limit that this sets, the level rises by one with each batch in which no burst starts.
-- Those last two leave out backlogs, and nothing else. After `open`, a speed change or a batch that didn't fit in the buffer, the backlog is every batch up to and including the first that fits.
+- A backlog is what the port holds at `open`, at a speed change or when `read` turns the receive interrupt back on. Lateness is then counted from the byte after it, an overrun within it is left out, and its batch can only lower the level.
 
 **The handler**
 - It always returns, and no call allocates, if the same is true of the board's `Uart`.
@@ -102,7 +102,7 @@ These hold whatever the port's registers say, for buffer sizes of `<16, 16>`, `<
 Each is about one call, and the registers that it reads and writes. They take it that calls don't overlap, that nothing else writes to the port, and that the board calls `on_interrupt` when the port interrupts. Nothing checks those. They say nothing of time or of the wires, and take the meaning of the registers from uart.stet.
 
 ## What's only tested
-The tests run the driver on the simulator, with generated traffic, late interrupts, slow readers and stalls between register accesses, and compare what it reports with what happened on the wires. They also compare the trigger level with a plain model of its rules. Only they show that:
+The tests run the driver on the simulator, with generated traffic, late interrupts, slow readers and stalls between register accesses, and compare what it reports with what happened on the wires. They also compare the trigger level with a plain model of its rules, and with how late each interrupt really was. Only they show that:
 - On a port that follows its data sheet, the calls add up: every byte is delivered or sent in the end, at the right speed.
 - An overrun's mark is where bytes were really lost. With prompt interrupts, a byte is lost only when both the driver's buffer and the port's are full.
 - The trigger level settles on the length of bursts, and a stream takes one interrupt for every 14 bytes.

@@ -4,81 +4,86 @@
 // losses are the port's own overruns, which the port flags where they happen.
 
 import ./inbox { Event, Inbox, Received, events_of }
-import ./tuner { Batch, Tuner }
+import ./tuner { Backlog, Batch, Tuner }
 import ./uart { Uart }
-
-// The receiver is paused when entries were left in the port for lack of room. Its interrupt has to
-// be off until the caller makes some, or the handler would run again and again, and the caller
-// never would. It's then catching up, and the backlog that it finds says nothing about late
-// interrupts.
-pub type Flow = flowing | paused | catching_up
 
 pub type Receiver<n> {
   pub readonly inbox: Inbox<n>,
   pub readonly tuner: Tuner,
-  pub readonly flow: Flow,
-}
-  claim if @flow is :paused { @inbox.room() == 0 }
 
-pub fn Receiver.open() -> Receiver<n> {
+  // Entries were left in the port for lack of room. Its interrupt has to be off until the caller
+  // makes some, or the handler would run again and again, and the caller never would.
+  pub readonly is_paused: Bool = false,
+
+  // The part of the next batch that a late interrupt can't be blamed for.
+  pub readonly backlog: Backlog,
+}
+  claim if @is_paused { @inbox.room() == 0 }
+
+pub fn Receiver.open(backlog: Backlog) -> Receiver<n> {
   require n > 0
   claim result.inbox.unread() == [] and result.inbox.position == 0
 
-  // The port may have been filling up for a long time.
-  receiver = Receiver { inbox: Inbox<n>.new(), tuner: Tuner.new(), flow: :catching_up }
+  receiver = Receiver { inbox: Inbox<n>.new(), tuner: Tuner.new(), backlog }
   Uart.write_trigger(receiver.tuner.level)
   receiver
 }
 
 // The interrupts that the receiver is waiting for.
 pub fn Receiver.needed_causes(self) -> u8 {
-  if @flow is :paused { 0 } else { uart.on_receive }
+  if @is_paused { 0 } else { uart.on_receive }
 }
 
-pub fn Receiver.serve(edit self, status: u16) {
+// Returns how many of the entries that `status` counts are still in the port.
+pub fn Receiver.serve(edit self, status: u16) -> Backlog {
   require uart.received_count(status) <= uart.queue_size
   claim @inbox.unread() == (old @inbox).unread() + taken_from_port()
   claim @inbox.position == old @inbox.position
 
   waiting = uart.received_count(status)
   is_due = waiting >= @tuner.level or (waiting > 0 and (status & uart.status_silence) != 0)
-  if @flow is :paused or not is_due { return }
+  if @is_paused or not is_due { return waiting }
 
   count = min(waiting, @inbox.room())
-  flags = take_entries(edit @inbox, count)
-  if @flow is :flowing {
-    // An overrun is flagged on the newest entry of a full queue, so if that has to stay in the port
-    // there's no telling how late this is.
-    may_hide_overrun = waiting == uart.queue_size and count < waiting
-    @tune(Batch {
-      size: waiting,
-      starts_burst: (flags & uart.entry_starts_burst) != 0,
-      overran: (flags & uart.entry_overrun) != 0 or may_hide_overrun,
-    })
-  }
+  marks = take_entries(edit @inbox, count, @backlog)
 
-  @flow = if count < waiting { :paused } else { :flowing }
+  // An overrun is flagged on the newest entry of a full queue, so if that has to stay in the port
+  // there's no telling how late this is. But even a prompt handler may find a long backlog full.
+  may_hide_overrun = waiting == uart.queue_size and count < waiting and @backlog + 2 < waiting
+  @tune(Batch {
+    size: waiting,
+    backlog: @backlog,
+    starts_burst: marks.starts_burst,
+    overran: marks.overran or may_hide_overrun,
+  })
+
+  @is_paused = count < waiting
+  @backlog = 0
+  waiting - count
 }
 
-// Returns every flag that any of the entries had.
-fn take_entries<n>(edit inbox: Inbox<n>, count: Size) -> u16 {
+// What the flags on a batch's entries say. An overrun in the backlog is left out.
+type Marks { starts_burst: Bool = false, overran: Bool = false }
+
+fn take_entries<n>(edit inbox: Inbox<n>, count: Size, backlog: Backlog) -> Marks {
   require count <= inbox.room()
   claim inbox.unread() == (old inbox).unread() + taken_from_port()
   claim inbox.position == old inbox.position and Uart.read_data.calls.size == count
-  claim records_flags(result)
+  claim result.match_entries(backlog)
 
-  var flags: u16 = 0
+  var marks = Marks {}
   for taken in 0..count {
     invariant inbox.room() == (old inbox).room() - taken and inbox.position == old inbox.position
     invariant inbox.unread() == (old inbox).unread() + taken_from_port()
-    invariant records_flags(flags)
+    invariant Uart.read_data.calls.size == taken and marks.match_entries(backlog)
 
     entry = Uart.read_data()
     inbox.push(entry)
-    flags |= entry
+    if (entry & uart.entry_starts_burst) != 0 { marks.starts_burst = true }
+    if (entry & uart.entry_overrun) != 0 and taken >= backlog { marks.overran = true }
   }
 
-  flags
+  marks
 }
 
 fn Receiver.tune(edit self, batch: Batch) {
@@ -88,17 +93,19 @@ fn Receiver.tune(edit self, batch: Batch) {
 }
 
 // Delays are measured in bytes, so those seen at one speed are no guide to another.
-pub fn Receiver.restart_tuning(edit self) {
+pub fn Receiver.restart_tuning(edit self, backlog: Backlog) {
   @tuner = Tuner.new()
+  @backlog = backlog
   Uart.write_trigger(@tuner.level)
-
-  // The queue may already be past the new level.
-  if @flow is :flowing { @flow = :catching_up }
 }
 
 pub fn Receiver.read(edit self, edit buffer: [u8]) -> Received {
   received = @inbox.read(edit buffer)
-  if @flow is :paused and @inbox.room() > 0 { @flow = :catching_up }
+  if @is_paused and @inbox.room() > 0 {
+    @is_paused = false
+    @backlog = uart.received_count(Uart.read_status())
+  }
+
   received
 }
 
@@ -107,12 +114,14 @@ pub spec fn taken_from_port() -> [Event] {
   events_of(Uart.read_data.calls.map(call => call.result else 0))
 }
 
-// One of those entries had this flag.
-pub spec fn took_flag(flag: u16) -> Bool {
-  any Uart.read_data returned entry { (entry & flag) != 0 }
+// One of those entries had this flag, not counting the first `skipped`.
+pub spec fn took_flag(flag: u16, skipped: Backlog) -> Bool {
+  any at in skipped..Uart.read_data.calls.size {
+    ((Uart.read_data.calls[at].result else 0) & flag) != 0
+  }
 }
 
-spec fn records_flags(flags: u16) -> Bool {
-  ((flags & uart.entry_overrun) != 0) == took_flag(uart.entry_overrun)
-    and ((flags & uart.entry_starts_burst) != 0) == took_flag(uart.entry_starts_burst)
+spec fn Marks.match_entries(self, backlog: Backlog) -> Bool {
+  @starts_burst == took_flag(uart.entry_starts_burst, 0)
+    and @overran == took_flag(uart.entry_overrun, backlog)
 }

@@ -7,9 +7,9 @@ must only panic explicitly
 
 import ./divisor { Divisor }
 import ./inbox { bytes_in, frames_in, reported }
-import ./receiver { Flow, Receiver, taken_from_port, took_flag }
+import ./receiver { Receiver, taken_from_port, took_flag }
 import ./sender { Sender, given_to_port }
-import ./tuner { Tuner, leaves_room }
+import ./tuner { Backlog, Tuner, leaves_room }
 import ./uart { Parity, Uart }
 
 // Each of these claims that it only changes speed when the wire is idle.
@@ -85,14 +85,15 @@ pub fn Driver.open(settings: Settings, baud: u32) -> Driver<receive_size, send_s
   claim if succeeds { last_causes_written() == result.causes }
 
   chosen = divisor_for(settings, baud)
+  status = Uart.read_status()
   var driver = Driver {
     settings,
-    receiver: Receiver<receive_size>.open(),
+    receiver: Receiver<receive_size>.open(uart.received_count(status)),
     sender: Sender<send_size>.new(settings.parity),
   }
 
   driver.sender.request_speed(chosen)
-  driver.sender.serve(Uart.read_status())
+  driver.sender.serve(status)
   driver.causes = driver.needed_causes()
   Uart.write_interrupts(driver.causes)
   driver
@@ -122,10 +123,14 @@ pub fn Driver.on_interrupt(edit self) uses Uart {
       and given_to_port().size == min((old self).unsent().size, 16 - ((found >> 8) & 0x1f))
   }
 
-  // A late interrupt lowers the trigger level, unless what it finds may be a backlog.
-  claim if old @receiver.flow is :flowing {
+  // A late interrupt lowers the trigger level, even if the buffer has no room for what it finds.
+  claim if not old @receiver.is_paused {
     every Uart.read_status returned found {
-      leaves_room((old self).trigger_level(), found & 0x1f, @trigger_level())
+      leaves_room(
+        max((old self).trigger_level(), old @receiver.backlog + 1),
+        found & 0x1f,
+        @trigger_level(),
+      )
     }
   }
 
@@ -133,11 +138,13 @@ pub fn Driver.on_interrupt(edit self) uses Uart {
     last Uart.read_status returned found and @is_tuned(old self, found)
   }
 
+  // Only entries that don't fit start a pause.
   claim every Uart.read_status returned found {
-    @receiver.flow == (old self).flow_after_interrupt(found)
+    @receiver.is_paused
+      == (old @receiver.is_paused or (old self).entries_due(found) > (old self).receive_room())
   }
 
-  claim if Uart.write_line called { @has_fresh_tuning() }
+  claim if Uart.write_line.calls.size > 0 { @has_fresh_tuning() }
 
   // It doesn't starve the caller. Only a new speed, by lowering the level, can bring it right back.
   claim if Uart.write_line never called {
@@ -145,8 +152,8 @@ pub fn Driver.on_interrupt(edit self) uses Uart {
   }
 
   status = Uart.read_status()
-  @receiver.serve(status)
-  @serve_sender(status)
+  left_in_port = @receiver.serve(status)
+  @serve_sender(status, left_in_port)
   @update_causes()
 }
 
@@ -163,10 +170,11 @@ pub fn Driver.read(edit self, edit buffer: [u8]) -> Received uses Uart {
   claim identical(@sender, old @sender) and identical(@receiver.tuner, old @receiver.tuner)
 
   // One free place is enough to end a pause.
-  claim if old @receiver.flow is :paused and @receive_room() > 0 {
-    @receiver.flow is :catching_up
+  claim @receiver.is_paused == (old @receiver.is_paused and @receive_room() == 0)
+  claim if @receiver.is_paused == old @receiver.is_paused {
+    @receiver.backlog == old @receiver.backlog
   } else {
-    @receiver.flow == old @receiver.flow
+    @has_counted_backlog()
   }
 
   received = @receiver.read(edit buffer)
@@ -203,14 +211,15 @@ pub fn Driver.set_speed(edit self, baud: u32) fails UnreachableSpeed uses Uart {
   claim given_to_port() + @unsent() == (old self).unsent()
   claim Uart.read_data never called and @unread() == (old self).unread()
   claim @position() == (old self).position()
-  claim if Uart.write_line called {
-    @has_fresh_tuning() and (@receiver.flow is :paused) == (old @receiver.flow is :paused)
+  claim if Uart.write_line.calls.size > 0 {
+    @has_fresh_tuning() and @receiver.is_paused == old @receiver.is_paused
   } else {
     identical(@receiver, old @receiver)
   }
 
   @sender.request_speed(divisor_for(@settings, baud))
-  @serve_sender(Uart.read_status())
+  status = Uart.read_status()
+  @serve_sender(status, uart.received_count(status))
   @update_causes()
 }
 
@@ -248,47 +257,44 @@ spec fn Driver.entries_due(self, status: u16) -> Int {
   if waiting >= @trigger_level() or (status & 0x20) != 0 { waiting } else { 0 }
 }
 
-// Only entries that don't fit start a pause, and the first batch that does fit ends the catching
-// up.
-spec fn Driver.flow_after_interrupt(self, status: u16) -> Flow {
-  due = @entries_due(status)
-  if @receiver.flow is :paused or due > @receive_room() {
-    :paused
-  } else if Uart.write_line called {
-    :catching_up
-  } else if due > 0 {
-    :flowing
-  } else {
-    @receiver.flow
-  }
-}
-
-// Every batch that isn't a backlog is learned from, and nothing else is.
+// Every batch is learned from, and nothing else is. A backlog only applies to one of them.
 spec fn Driver.is_tuned(self, before: Driver<receive_size, send_size>, status: u16) -> Bool {
   due = before.entries_due(status)
   tuner = @receiver.tuner
-  overran = took_flag(uart.entry_overrun) or (due == 16 and before.receive_room() < 16)
-  if due > 0 and before.receiver.flow is :flowing {
-    tuner.has_learned(before.receiver.tuner, due, overran)
+  backlog = before.receiver.backlog
+  overran = took_flag(uart.entry_overrun, backlog)
+    or (due == 16 and before.receive_room() < 16 and backlog <= 13)
+
+  if due > 0 and not before.receiver.is_paused {
+    @receiver.backlog == 0
+      and tuner.has_learned(before.receiver.tuner, due, backlog, overran)
       and tuner.level <= tuner.ceiling()
-      and (took_flag(uart.entry_starts_burst)
-        or tuner.level == min(before.trigger_level() + 1, tuner.ceiling()))
+      and if backlog > 0 {
+        tuner.level == min(before.trigger_level(), tuner.ceiling())
+      } else {
+        took_flag(uart.entry_starts_burst, 0)
+          or tuner.level == min(before.trigger_level() + 1, tuner.ceiling())
+      }
   } else {
-    identical(tuner, before.receiver.tuner)
+    identical(tuner, before.receiver.tuner) and @receiver.backlog == backlog
   }
 }
 
-// It's back at the safest level, remembers no delays, and takes its next batch for a backlog.
+// It's back at the safest level, remembers no delays, and won't take what's waiting for one.
 spec fn Driver.has_fresh_tuning(self) -> Bool {
-  @trigger_level() == 1
-    and identical(@receiver.tuner, Tuner.new())
-    and @receiver.flow is not :flowing
+  @trigger_level() == 1 and identical(@receiver.tuner, Tuner.new()) and @has_counted_backlog()
+}
+
+// The backlog is just the entries that this call has seen in the port, and left there.
+spec fn Driver.has_counted_backlog(self) -> Bool {
+  last Uart.read_status returned status
+    and @receiver.backlog == (status & 0x1f) - Uart.read_data.calls.size
 }
 
 // The interrupts that are enabled: bit 0 to receive, bit 1 for room to send, and bit 2 for an idle
 // wire.
 spec fn Driver.has_right_causes(self) -> Bool {
-  receiving = if @receiver.flow is :paused { 0 } else { 1 }
+  receiving = if @receiver.is_paused { 0 } else { 1 }
   sending = if @unsent() != [] { 2 } else if @is_changing_speed() { 4 } else { 0 }
   @causes == receiving + sending
 }
@@ -366,12 +372,12 @@ fn divisor_for(settings: Settings, baud: u32) -> Divisor {
   divisor.choose(settings.clock_hz, baud, settings.tolerance) else fail UnreachableSpeed { baud }
 }
 
-fn Driver.serve_sender(edit self, status: u16) {
+fn Driver.serve_sender(edit self, status: u16, backlog: Backlog) {
   require uart.unsent_count(status) <= uart.queue_size
 
   was_changing_speed = @is_changing_speed()
   @sender.serve(status)
-  if was_changing_speed and not @is_changing_speed() { @receiver.restart_tuning() }
+  if was_changing_speed and not @is_changing_speed() { @receiver.restart_tuning(backlog) }
 }
 
 fn Driver.needed_causes(self) -> u8 { @receiver.needed_causes() | @sender.needed_causes() }

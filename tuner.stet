@@ -20,9 +20,17 @@ pub type Level = Int where 1 <= it <= max_level
 // The number of bytes that arrived between an interrupt and its handler.
 type Delay = Int where 0 <= it < max_level
 
+// The entries that were already in the queue when its interrupt was turned on, or when tuning
+// began. They say nothing about how late the handler is.
+pub type Backlog = Int where 0 <= it <= queue_size
+
 // What one interrupt found in the queue.
-pub data Batch { size: Int, starts_burst: Bool = false, overran: Bool = false }
-  where 1 <= size <= queue_size
+pub data Batch {
+  size: Int,
+  backlog: Backlog = 0,
+  starts_burst: Bool = false,
+  overran: Bool = false,
+} where 1 <= size <= queue_size
 
 // It starts at the safest level, so that it learns of delays before they can lose anything.
 pub type Tuner {
@@ -40,22 +48,35 @@ pub fn Tuner.new() -> Tuner {
 }
 
 pub fn Tuner.observe(edit self, batch: Batch) {
-  claim leaves_room(old @level, batch.size, @level)
+  claim leaves_room(max(old @level, batch.backlog + 1), batch.size, @level)
   claim if batch.overran { @level == 1 }
 
   // One good interrupt never undoes what was learned from a late one.
   claim @level <= old @level + 1
-  claim @has_learned(old self, batch.size, batch.overran) and @level <= @ceiling()
-  claim if not batch.starts_burst { @level == min(old @level + 1, @ceiling()) }
+  claim @has_learned(old self, batch.size, batch.backlog, batch.overran) and @level <= @ceiling()
+  claim if batch.backlog > 0 {
+    @level == min(old @level, @ceiling())
+  } else if not batch.starts_burst {
+    @level == min(old @level + 1, @ceiling())
+  }
 
-  @note_delay(batch)
-  @level = min(@level_for_traffic(batch), max_level - @worst_delay)
+  // A backlog leaves less room for a delay to show, so it's no evidence that the level can rise.
+  delay = @delay_of(batch)
+  if delay >= @worst_delay {
+    @worst_delay = delay
+    @prompt_interrupts = 0
+  } else if batch.backlog == 0 {
+    @fade_delay()
+  }
+
+  wanted = if batch.backlog == 0 { @level_for_traffic(batch) } else { @level }
+  @level = min(wanted, max_level - @worst_delay)
 }
 
-// An interrupt at `level` found `found` entries. If one at `next_level` is as late, it will still
-// find two places free, or else no level would.
-pub spec fn leaves_room(level: Int, found: Int, next_level: Int) -> Bool {
-  next_level + (found - level) <= 14 or next_level == 1
+// An interrupt that was due at `due_at` entries found `found`. If one at `next_level` is as late,
+// it will still find two places free, or else no level would.
+pub spec fn leaves_room(due_at: Int, found: Int, next_level: Int) -> Bool {
+  next_level + (found - due_at) <= 14 or next_level == 1
 }
 
 // The worst recent delay, in 256ths of a byte.
@@ -64,20 +85,34 @@ pub spec fn Tuner.caution(self) -> Int { 256 * @worst_delay - @prompt_interrupts
 // The highest level at which that delay would leave two places free.
 pub spec fn Tuner.ceiling(self) -> Int { 14 - @caution().ceil_div(256) }
 
-// A delay counts in full at once, and fades by a 256th of a byte with each later batch.
-pub spec fn Tuner.has_learned(self, before: Tuner, found: Int, overran: Bool) -> Bool {
-  delay = if overran { 13 } else { min(max(found - before.level, 0), 13) }
-  @caution() == max(before.caution() - 1, 256 * delay)
+// A delay counts in full at once, and fades by a 256th of a byte with each later batch that has no
+// backlog.
+pub spec fn Tuner.has_learned(
+  self,
+  before: Tuner,
+  found: Int,
+  backlog: Int,
+  overran: Bool,
+) -> Bool {
+  late = min(found - before.level, found - backlog - 1)
+  delay = if overran { 13 } else { min(max(late, 0), 13) }
+  @caution() == max(before.caution() - (if backlog == 0 { 1 } else { 0 }), 256 * delay)
 }
 
-fn Tuner.note_delay(edit self, batch: Batch) {
+fn Tuner.delay_of(self, batch: Batch) -> Delay {
   // An overrun hides how long the delay was, so it counts as the longest.
   longest = max_level - 1
-  delay = if batch.overran { longest } else { (batch.size - @level).clamp(0, longest) }
-  if delay >= @worst_delay {
-    @worst_delay = delay
-    @prompt_interrupts = 0
-  } else if @prompt_interrupts + 1 < patience {
+  if batch.overran { return longest }
+
+  // The entry after a backlog may have been about to arrive, however prompt the handler was.
+  due_at = max(@level, batch.backlog + 1)
+  (batch.size - due_at).clamp(0, longest)
+}
+
+fn Tuner.fade_delay(edit self) {
+  require @worst_delay > 0
+
+  if @prompt_interrupts + 1 < patience {
     @prompt_interrupts += 1
   } else {
     @worst_delay -= 1

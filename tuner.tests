@@ -42,10 +42,28 @@ test "four short bursts in a row lower the level to the longest of them" {
 }
 
 // The rules in NOTES.md, worked out from the whole history.
-type Model { level: Int = 1, delays: List<Int> = [], short_bursts: List<Int> = [] }
+type Model {
+  level: Int = 1,
+  batches: Int = 0,
+  delays: List<(Int, Int)> = [],
+  short_bursts: List<Int> = [],
+}
 
 fn Model.observe(edit self, batch: Batch) {
-  @delays.push(if batch.overran { 13 } else { (batch.size - @level).clamp(0, 13) })
+  late_entries =
+    List.filled_by(batch.size, at => at).count(at => at >= @level and at > batch.backlog)
+  if batch.backlog == 0 {
+    @batches += 1
+    @follow_bursts(batch)
+  }
+
+  @delays.push((@batches, if batch.overran { 13 } else { min(late_entries, 13) }))
+  for (seen_at, delay) in @delays {
+    @level = min(@level, 14 - max(delay - (@batches - seen_at) / 256, 0))
+  }
+}
+
+fn Model.follow_bursts(edit self, batch: Batch) {
   if batch.starts_burst and batch.size < @level {
     @short_bursts.push(batch.size)
   } else {
@@ -56,11 +74,6 @@ fn Model.observe(edit self, batch: Batch) {
   if @short_bursts.size == 4 {
     @level = min(@level, @short_bursts.max() else panic("there are four"))
     @short_bursts.clear()
-  }
-
-  for at, delay in @delays {
-    later_interrupts = @delays.size - 1 - at
-    @level = min(@level, 14 - max(delay - later_interrupts / 256, 0))
   }
 }
 
@@ -79,7 +92,8 @@ test "the level follows the rules through long runs, with rare delays" {
         min(1 + rng.below(longest), tuner.level)
       }
 
-      batch = Batch { size, starts_burst: not is_stream, overran: rng.below(3000) == 0 }
+      backlog = if rng.below(20) == 0 { rng.below(size + 1) } else { 0 }
+      batch = Batch { size, backlog, starts_burst: not is_stream, overran: rng.below(3000) == 0 }
       tuner.observe(batch)
       model.observe(batch)
       expect tuner.level == model.level
