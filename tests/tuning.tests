@@ -25,6 +25,17 @@ test "steadily late interrupts lower the level just enough, and lose nothing" {
   expect board.uart.trigger_level == max(14 - delay, 1)
 }
 
+test "a late interrupt for a silence lowers the level before the same delay can lose anything" {
+  header_size = each(1..=6)
+  delay = each(3..=9)
+  var board = board_at_top_level()
+  board.latency = delay * 10
+  board.uart.peer_sends(counting(header_size))
+  board.uart.peer_pauses(uart.silence_frames * 10)
+  board.receive_burst(counting(200))
+  expect board.faults() == [] and board.uart.trigger_level == 14 - delay
+}
+
 test "an overrun drops the level to 1" {
   var board = board_at_top_level()
   board.uart.peer_sends(counting(17))
