@@ -46,6 +46,40 @@ test "however a stream is read, the level leaves room for each delay to happen a
   }
 }
 
+// Bursts of any length, with pauses that may or may not be long enough to count as a silence.
+fn Board.peer_sends_bursts(edit self, edit rng: random.Rng) {
+  longest = 1 + rng.below(30)
+  for _ in 0..30 {
+    @uart.peer_sends(counting(1 + rng.below(longest)))
+    @uart.peer_pauses(rng.below(120))
+  }
+}
+
+test "whatever an interrupt was for, the level leaves room for its delay to happen again" (
+  seed: u64,
+) {
+  var rng = random.new(seed), board = Board.new(), latency = 0
+  board.receive_burst(counting(rng.below(200)))
+  board.peer_sends_bursts(edit rng)
+  while not board.uart.is_quiet() {
+    if rng.below(300) == 0 { latency = rng.below(170) }
+    board.tick_and_check(latency)
+    while board.read(16) {}
+  }
+}
+
+test "whatever the bursts, a delay isn't taken for a longer one" (seed: u64) {
+  var rng = random.new(seed), board = Board.new()
+  board.receive_burst(counting(rng.below(200)))
+
+  // These are too short for an overrun, which would hide their length.
+  board.latency = rng.below(30)
+  board.peer_sends_bursts(edit rng)
+  board.settle()
+  board.receive_burst(counting(200))
+  expect board.uart.trigger_level == 14 - board.latency / 10
+}
+
 test "however the traffic is read, interrupts that are served within a frame aren't taken for late" (
   seed: u64,
 ) {
