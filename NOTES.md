@@ -4,7 +4,7 @@
 - **What is the tolerance?** The spec gives none. It's 2% here, and a caller can choose another.
 - **Does a speed change fail or wait while bytes are being sent?** Here it waits, and the call doesn't block.
 - **Is a byte that's arriving also "leaving the wire"?** Here only bytes being sent hold up a speed change, since a peer that never pauses would hold it up for ever. The invented port finishes an arriving byte at the speed at which it began.
-- **How late is "late"?** Here it's measured by how many bytes past the trigger level the handler finds the queue, since the driver has no clock. The level is lowered if that left fewer than two of the sixteen places free. So a late interrupt for a silence only counts if the queue has passed the level by then.
+- **How late is "late"?** The driver has no clock, so here it's measured by how many bytes arrived after the trigger level was reached, or after a silence. The level is lowered if that delay would leave fewer than two of the sixteen places free. A delay goes unseen if no bytes arrive during it, if the first byte after the silence doesn't fit in the buffer, or if it falls inside the handler and loses nothing.
 - **Are framing errors line errors?** The spec doesn't list them, but a byte with no stop bit isn't intact, so they're reported as parity errors are.
 
 ## Rules that must always hold

@@ -53,6 +53,7 @@ pub fn Receiver.serve(edit self, status: u16) -> Backlog {
   @tune(Batch {
     size: waiting,
     backlog: @backlog,
+    before_silence: marks.before_silence,
     starts_burst: marks.starts_burst,
     overran: marks.overran or may_hide_overrun,
   })
@@ -63,7 +64,11 @@ pub fn Receiver.serve(edit self, status: u16) -> Backlog {
 }
 
 // What the flags on a batch's entries say. An overrun in the backlog is left out.
-type Marks { starts_burst: Bool = false, overran: Bool = false }
+type Marks {
+  before_silence: Size = uart.queue_size,
+  starts_burst: Bool = false,
+  overran: Bool = false,
+}
 
 fn take_entries<n>(edit inbox: Inbox<n>, count: Size, backlog: Backlog) -> Marks {
   require count <= inbox.room()
@@ -77,9 +82,16 @@ fn take_entries<n>(edit inbox: Inbox<n>, count: Size, backlog: Backlog) -> Marks
     invariant inbox.unread() == (old inbox).unread() + taken_from_port()
     invariant Uart.read_data.calls.size == taken and marks.match_entries(backlog)
 
+    spec earlier = entries_taken()
     entry = Uart.read_data()
+    prove entries_taken() == earlier + [entry]
+    prove entries_taken()[..taken] == earlier
     inbox.push(entry)
-    if (entry & uart.entry_starts_burst) != 0 { marks.starts_burst = true }
+    if (entry & uart.entry_starts_burst) != 0 {
+      marks.starts_burst = true
+      if taken > 0 { marks.before_silence = min(marks.before_silence, taken) }
+    }
+
     if (entry & uart.entry_overrun) != 0 and taken >= backlog { marks.overran = true }
   }
 
@@ -109,10 +121,11 @@ pub fn Receiver.read(edit self, edit buffer: [u8]) -> Received {
   received
 }
 
-// The meaning of the entries that this call has taken from the port.
-pub spec fn taken_from_port() -> [Event] {
-  events_of(Uart.read_data.calls.map(call => call.result else 0))
-}
+// The entries that this call has taken from the port.
+spec fn entries_taken() -> [u16] { Uart.read_data.calls.map(call => call.result else 0) }
+
+// What those entries mean.
+pub spec fn taken_from_port() -> [Event] { events_of(entries_taken()) }
 
 // One of those entries had this flag, not counting the first `skipped`.
 pub spec fn took_flag(flag: u16, skipped: Backlog) -> Bool {
@@ -121,7 +134,20 @@ pub spec fn took_flag(flag: u16, skipped: Backlog) -> Bool {
   }
 }
 
+// How many of those entries came before the first silence between two of them, or 16 if none did.
+pub spec fn taken_before_silence() -> Int { count_before_silence(entries_taken()) }
+
+spec fn count_before_silence(entries: [u16]) -> Int {
+  claim 1 <= result <= 16
+
+  if entries.size < 2 { return 16 }
+  last = entries.size - 1
+  follows_silence = (entries[last] & uart.entry_starts_burst) != 0
+  min(count_before_silence(entries[..last]), if follows_silence { last } else { 16 })
+}
+
 spec fn Marks.match_entries(self, backlog: Backlog) -> Bool {
-  @starts_burst == took_flag(uart.entry_starts_burst, 0)
+  @before_silence == taken_before_silence()
+    and @starts_burst == took_flag(uart.entry_starts_burst, 0)
     and @overran == took_flag(uart.entry_overrun, backlog)
 }

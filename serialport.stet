@@ -7,7 +7,7 @@ must only panic explicitly
 
 import ./divisor { Divisor }
 import ./inbox { bytes_in, frames_in, reported }
-import ./receiver { Receiver, taken_from_port, took_flag }
+import ./receiver { Receiver, taken_before_silence, taken_from_port, took_flag }
 import ./sender { Sender, given_to_port }
 import ./tuner { Backlog, Tuner, leaves_room }
 import ./uart { Parity, Uart }
@@ -126,11 +126,7 @@ pub fn Driver.on_interrupt(edit self) uses Uart {
   // A late interrupt lowers the trigger level, even if the buffer has no room for what it finds.
   claim if not old @receiver.is_paused {
     every Uart.read_status returned found {
-      leaves_room(
-        max((old self).trigger_level(), old @receiver.backlog + 1),
-        found & 0x1f,
-        @trigger_level(),
-      )
+      leaves_room((old self).lateness(found & 0x1f), @trigger_level())
     }
   }
 
@@ -257,6 +253,11 @@ spec fn Driver.entries_due(self, status: u16) -> Int {
   if waiting >= @trigger_level() or (status & 0x20) != 0 { waiting } else { 0 }
 }
 
+// How many bytes late this call is known to be, if the port held `found` entries.
+spec fn Driver.lateness(self, found: Int) -> Int {
+  @receiver.tuner.lateness(found, @receiver.backlog, taken_before_silence())
+}
+
 // Every batch is learned from, and nothing else is. A backlog only applies to one of them.
 spec fn Driver.is_tuned(self, before: Driver<receive_size, send_size>, status: u16) -> Bool {
   due = before.entries_due(status)
@@ -267,7 +268,7 @@ spec fn Driver.is_tuned(self, before: Driver<receive_size, send_size>, status: u
 
   if due > 0 and not before.receiver.is_paused {
     @receiver.backlog == 0
-      and tuner.has_learned(before.receiver.tuner, due, backlog, overran)
+      and tuner.has_learned(before.receiver.tuner, before.lateness(due), backlog, overran)
       and tuner.level <= tuner.ceiling()
       and if backlog > 0 {
         tuner.level == min(before.trigger_level(), tuner.ceiling())

@@ -28,6 +28,9 @@ pub type Backlog = Int where 0 <= it <= queue_size
 pub data Batch {
   size: Int,
   backlog: Backlog = 0,
+
+  // How many entries came before the first silence that's known to lie between two of them.
+  before_silence: Size = queue_size,
   starts_burst: Bool = false,
   overran: Bool = false,
 } where 1 <= size <= queue_size
@@ -48,12 +51,14 @@ pub fn Tuner.new() -> Tuner {
 }
 
 pub fn Tuner.observe(edit self, batch: Batch) {
-  claim leaves_room(max(old @level, batch.backlog + 1), batch.size, @level)
+  spec late = (old self).lateness(batch.size, batch.backlog, batch.before_silence)
+
+  claim leaves_room(late, @level)
   claim if batch.overran { @level == 1 }
 
   // One good interrupt never undoes what was learned from a late one.
   claim @level <= old @level + 1
-  claim @has_learned(old self, batch.size, batch.backlog, batch.overran) and @level <= @ceiling()
+  claim @has_learned(old self, late, batch.backlog, batch.overran) and @level <= @ceiling()
   claim if batch.backlog > 0 {
     @level == min(old @level, @ceiling())
   } else if not batch.starts_burst {
@@ -73,11 +78,15 @@ pub fn Tuner.observe(edit self, batch: Batch) {
   @level = min(wanted, max_level - @worst_delay)
 }
 
-// An interrupt that was due at `due_at` entries found `found`. If one at `next_level` is as late,
-// it will still find two places free, or else no level would.
-pub spec fn leaves_room(due_at: Int, found: Int, next_level: Int) -> Bool {
-  next_level + (found - due_at) <= 14 or next_level == 1
+// How many of the `found` entries came after the level or a silence had called for an interrupt,
+// leaving out a backlog and the entry after it.
+pub spec fn Tuner.lateness(self, found: Int, backlog: Int, before_silence: Int) -> Int {
+  min(max(found - @level, found - before_silence), found - backlog - 1)
 }
+
+// If an interrupt at `level` is this many bytes late, it will still find two places free, or else
+// no level would.
+pub spec fn leaves_room(late: Int, level: Int) -> Bool { level + late <= 14 or level == 1 }
 
 // The worst recent delay, in 256ths of a byte.
 pub spec fn Tuner.caution(self) -> Int { 256 * @worst_delay - @prompt_interrupts }
@@ -87,14 +96,7 @@ pub spec fn Tuner.ceiling(self) -> Int { 14 - @caution().ceil_div(256) }
 
 // A delay counts in full at once, and fades by a 256th of a byte with each later batch that has no
 // backlog.
-pub spec fn Tuner.has_learned(
-  self,
-  before: Tuner,
-  found: Int,
-  backlog: Int,
-  overran: Bool,
-) -> Bool {
-  late = min(found - before.level, found - backlog - 1)
+pub spec fn Tuner.has_learned(self, before: Tuner, late: Int, backlog: Int, overran: Bool) -> Bool {
   delay = if overran { 13 } else { min(max(late, 0), 13) }
   @caution() == max(before.caution() - (if backlog == 0 { 1 } else { 0 }), 256 * delay)
 }
@@ -104,8 +106,9 @@ fn Tuner.delay_of(self, batch: Batch) -> Delay {
   longest = max_level - 1
   if batch.overran { return longest }
 
-  // The entry after a backlog may have been about to arrive, however prompt the handler was.
-  due_at = max(@level, batch.backlog + 1)
+  // The port interrupted at the level or at a silence, whichever came first. But the entry after a
+  // backlog may have been about to arrive, however prompt the handler was.
+  due_at = max(min(@level, batch.before_silence), batch.backlog + 1)
   (batch.size - due_at).clamp(0, longest)
 }
 

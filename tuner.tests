@@ -50,8 +50,10 @@ type Model {
 }
 
 fn Model.observe(edit self, batch: Batch) {
-  late_entries =
-    List.filled_by(batch.size, at => at).count(at => at >= @level and at > batch.backlog)
+  late_entries = List
+    .filled_by(batch.size, at => at)
+    .count(at => (at >= @level or at >= batch.before_silence) and at > batch.backlog)
+
   if batch.backlog == 0 {
     @batches += 1
     @follow_bursts(batch)
@@ -93,7 +95,15 @@ test "the level follows the rules through long runs, with rare delays" {
       }
 
       backlog = if rng.below(20) == 0 { rng.below(size + 1) } else { 0 }
-      batch = Batch { size, backlog, starts_burst: not is_stream, overran: rng.below(3000) == 0 }
+      before_silence = if rng.below(200) == 0 { 1 + rng.below(size) } else { 16 }
+      batch = Batch {
+        size,
+        backlog,
+        before_silence,
+        starts_burst: not is_stream,
+        overran: rng.below(3000) == 0,
+      }
+
       tuner.observe(batch)
       model.observe(batch)
       expect tuner.level == model.level
@@ -102,8 +112,11 @@ test "the level follows the rules through long runs, with rare delays" {
 }
 
 test "the level follows the rules for any batches" (batches: List<Batch>) {
+  is_plain = each(true, false)
   var tuner = tuner_at_top(), model = Model { level: 14 }
-  for batch in batches {
+  for drawn in batches {
+    // Most real batches have no backlog and no silence, but few generated ones would.
+    batch = if is_plain { Batch { ..drawn, backlog: 0, before_silence: 16 } } else { drawn }
     tuner.observe(batch)
     model.observe(batch)
     expect tuner.level == model.level
