@@ -55,6 +55,18 @@ test "so does an overrun in the middle of the handler, which leaves the queue le
   expect board.faults().size == 1 and board.uart.trigger_level == 1
 }
 
+test "and one in the middle of the handler whose mark has to wait in the port for room" {
+  var board = board_at_top_level()
+  board.uart.peer_sends(counting(45))
+  board.run(410)
+  board.uart.advance(10)
+  board.uart.stall_next_access(0)
+  board.uart.stall_next_access(30)
+  board.interrupt()
+  board.settle()
+  expect board.faults().size == 1 and board.uart.trigger_level == 1
+}
+
 test "a delay costs one loss, even if there's no room for the entry that marks it" {
   unread = each(17..=32)
   var board = board_at_top_level()
