@@ -99,3 +99,33 @@ test "however the traffic is read, interrupts that are served within a frame are
   board.receive_burst(counting(200))
   expect board.uart.trigger_level == 14
 }
+
+test "wherever a delay falls, a loss that isn't the reader's doing drops the level to 1" (
+  seed: u64,
+) {
+  var rng = random.new(seed), board = Board.new()
+  board.receive_burst(counting(200))
+  board.uart.peer_sends(counting(300))
+  behind = rng.below(44)
+  while board.faults() == [] and board.uart.arrivals.size < 500 {
+    board.uart.advance(1)
+    if board.uart.is_interrupting() {
+      // The delay comes before any one of the register accesses that follow.
+      if rng.below(4) == 0 {
+        for _ in 0..rng.below(4) { board.uart.stall_next_access(0) }
+        board.uart.stall_next_access(rng.below(60))
+      }
+
+      board.interrupt()
+    }
+
+    if board.uart.arrivals.size - board.reports.size > behind {
+      _ = board.read(1)
+
+      // If the port is full as the driver turns back to it, the reader may be to blame.
+      if board.entries_in_port() == uart.queue_size { return }
+    }
+  }
+
+  expect board.faults() == [] or board.uart.trigger_level == 1
+}
