@@ -31,4 +31,4 @@
 - It rises by one whenever a burst needs another interrupt, and a burst whose start doesn't fit in the buffer counts as that. After four bursts in a row that were too short to reach it, it falls to the longest of them.
 - It's never above 14 less the worst recent delay, in bytes. An overrun counts as a delay of 13, and a delay is forgotten by one byte for each 256 interrupts that are served sooner.
 - An interrupt that's two or more bytes late, finds the port's queue full and can't take all of it counts as an overrun, since it can't see whether there was one.
-- What the port holds at `open`, at a speed change, or when a `read` makes room for bytes that didn't fit is a backlog. It isn't counted as a delay, and nor is the one byte after it or an overrun that's marked in it. The batch that takes it can lower the level for a delay beyond that, but doesn't move it otherwise, or help to forget a delay.
+- What the port holds at `open`, at a speed change, or when a `read` makes room for bytes that didn't fit is a backlog. It isn't counted as a delay, and nor is the one byte after it. If it fills the port, an overrun that's marked in it doesn't count either. The batch that takes it can lower the level for a delay beyond that, but doesn't move it otherwise, or help to forget a delay.

@@ -92,7 +92,7 @@ These hold whatever the port's registers say, for buffer sizes of `<16, 16>`, `<
 - After each call, the last level written to the port is the one that `trigger_level()` reports. It's 1 after `open` and after a speed change.
 - An interrupt counts as late by the bytes that it finds past the level, or after a silence between two bytes that it takes. The level is then low enough that the same lateness would leave two places free, or else it's 1. It drops to 1 if the interrupt finds an overrun, or a full queue that it can't empty.
 - Until the next speed change, that delay is forgotten by just one byte for each 256 later batches, and up to the limit that this sets, the level rises by one with each batch in which no burst starts.
-- A backlog is what the port holds at `open`, at a speed change or when `read` turns the receive interrupt back on. Lateness is then counted from the byte after it, an overrun within it is left out, and so is a full queue if it was 14 or more. Its batch can only lower the level.
+- A backlog is what the port holds at `open`, at a speed change or when `read` turns the receive interrupt back on. Lateness is then counted from the byte after it, and its batch can only lower the level. A full queue isn't blamed on the handler after a backlog of 14 or more, nor is an overrun within a backlog of 16.
 
 **The handler**
 - It always returns, and no call allocates, if the same is true of the board's `Uart`.

@@ -17,6 +17,10 @@ pub type Receiver<n> {
 
   // The part of the next batch that a late interrupt can't be blamed for.
   pub readonly backlog: Backlog,
+
+  // How many entries are left of a backlog that filled the port. An overrun that's flagged on one
+  // of them may have happened while the interrupt was off.
+  pub readonly excused: Backlog = 0,
 }
   claim if @is_paused { @inbox.room() == 0 }
 
@@ -45,7 +49,9 @@ pub fn Receiver.serve(edit self, status: u16) -> Backlog {
   if @is_paused or not is_due { return waiting }
 
   count = min(waiting, @inbox.room())
-  marks = take_entries(edit @inbox, count, @backlog)
+  if @backlog == uart.queue_size { @excused = uart.queue_size }
+  marks = take_entries(edit @inbox, count, @excused)
+  @excused = max(@excused - count, 0)
 
   // An overrun is flagged on the newest entry of a full queue, so if that has to stay in the port
   // there's no telling how late this is. But even a prompt handler may find a long backlog full.
@@ -63,24 +69,24 @@ pub fn Receiver.serve(edit self, status: u16) -> Backlog {
   waiting - count
 }
 
-// What the flags on a batch's entries say. An overrun in the backlog is left out.
+// What the flags on a batch's entries say. An overrun that's excused is left out.
 type Marks {
   before_silence: Size = uart.queue_size,
   starts_burst: Bool = false,
   overran: Bool = false,
 }
 
-fn take_entries<n>(edit inbox: Inbox<n>, count: Size, backlog: Backlog) -> Marks {
+fn take_entries<n>(edit inbox: Inbox<n>, count: Size, excused: Backlog) -> Marks {
   require count <= inbox.room()
   claim inbox.unread() == (old inbox).unread() + taken_from_port()
   claim inbox.position == old inbox.position and Uart.read_data.calls.size == count
-  claim result.match_entries(backlog)
+  claim result.match_entries(excused)
 
   var marks = Marks {}
   for taken in 0..count {
     invariant inbox.room() == (old inbox).room() - taken and inbox.position == old inbox.position
     invariant inbox.unread() == (old inbox).unread() + taken_from_port()
-    invariant Uart.read_data.calls.size == taken and marks.match_entries(backlog)
+    invariant Uart.read_data.calls.size == taken and marks.match_entries(excused)
 
     spec earlier = entries_taken()
     entry = Uart.read_data()
@@ -92,7 +98,7 @@ fn take_entries<n>(edit inbox: Inbox<n>, count: Size, backlog: Backlog) -> Marks
       if taken > 0 { marks.before_silence = min(marks.before_silence, taken) }
     }
 
-    if (entry & uart.entry_overrun) != 0 and taken >= backlog { marks.overran = true }
+    if (entry & uart.entry_overrun) != 0 and taken >= excused { marks.overran = true }
   }
 
   marks
@@ -146,8 +152,8 @@ spec fn count_before_silence(entries: [u16]) -> Int {
   min(count_before_silence(entries[..last]), if follows_silence { last } else { 16 })
 }
 
-spec fn Marks.match_entries(self, backlog: Backlog) -> Bool {
+spec fn Marks.match_entries(self, excused: Backlog) -> Bool {
   @before_silence == taken_before_silence()
     and @starts_burst == took_flag(uart.entry_starts_burst, 0)
-    and @overran == took_flag(uart.entry_overrun, backlog)
+    and @overran == took_flag(uart.entry_overrun, excused)
 }

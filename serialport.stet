@@ -77,6 +77,7 @@ pub fn Driver.open(settings: Settings, baud: u32) -> Driver<receive_size, send_s
   claim before Uart.write_line(chosen, _) { is_wire_idle() and is_best(settings, baud, chosen) }
   claim before Uart.write_line(_, parity) { parity == settings.parity }
   claim if succeeds { result.changed_speed_if_idle([]) }
+  claim if succeeds { result.receiver.excused == 0 }
   claim if succeeds { result.has_fresh_tuning() and last_trigger_written() == 1 }
   claim if succeeds {
     result.has_right_causes() and result.leaves_nothing_waiting()
@@ -141,6 +142,7 @@ pub fn Driver.on_interrupt(edit self) uses Uart {
   }
 
   claim if Uart.write_line.calls.size > 0 { @has_fresh_tuning() }
+  claim @receiver.excused <= max((old self).excused() - Uart.read_data.calls.size, 0)
 
   // It doesn't starve the caller. Only a new speed, by lowering the level, can bring it right back.
   claim if Uart.write_line never called {
@@ -164,6 +166,7 @@ pub fn Driver.read(edit self, edit buffer: [u8]) -> Received uses Uart {
   claim @position() == (old self).position() + bytes_in(result)
   claim Uart.read_data never called and Uart.write_data never called
   claim identical(@sender, old @sender) and identical(@receiver.tuner, old @receiver.tuner)
+  claim @receiver.excused == old @receiver.excused
 
   // One free place is enough to end a pause.
   claim @receiver.is_paused == (old @receiver.is_paused and @receive_room() == 0)
@@ -206,7 +209,7 @@ pub fn Driver.set_speed(edit self, baud: u32) fails UnreachableSpeed uses Uart {
 
   claim given_to_port() + @unsent() == (old self).unsent()
   claim Uart.read_data never called and @unread() == (old self).unread()
-  claim @position() == (old self).position()
+  claim @position() == (old self).position() and @receiver.excused == old @receiver.excused
   claim if Uart.write_line.calls.size > 0 {
     @has_fresh_tuning() and @receiver.is_paused == old @receiver.is_paused
   } else {
@@ -253,6 +256,11 @@ spec fn Driver.entries_due(self, status: u16) -> Int {
   if waiting >= @trigger_level() or (status & 0x20) != 0 { waiting } else { 0 }
 }
 
+// The entries whose overruns are put down to the reader: those of a backlog that filled the port.
+spec fn Driver.excused(self) -> Backlog {
+  if @receiver.backlog == 16 { 16 } else { @receiver.excused }
+}
+
 // How many bytes late this call is known to be, if the port held `found` entries.
 spec fn Driver.lateness(self, found: Int) -> Int {
   @receiver.tuner.lateness(found, @receiver.backlog, taken_before_silence())
@@ -263,11 +271,12 @@ spec fn Driver.is_tuned(self, before: Driver<receive_size, send_size>, status: u
   due = before.entries_due(status)
   tuner = @receiver.tuner
   backlog = before.receiver.backlog
-  overran = took_flag(uart.entry_overrun, backlog)
+  overran = took_flag(uart.entry_overrun, before.excused())
     or (due == 16 and before.receive_room() < 16 and backlog <= 13)
 
   if due > 0 and not before.receiver.is_paused {
     @receiver.backlog == 0
+      and @receiver.excused == max(before.excused() - Uart.read_data.calls.size, 0)
       and tuner.has_learned(before.receiver.tuner, before.lateness(due), backlog, overran)
       and tuner.level <= tuner.ceiling()
       and if backlog > 0 {
@@ -277,7 +286,7 @@ spec fn Driver.is_tuned(self, before: Driver<receive_size, send_size>, status: u
           or tuner.level == min(before.trigger_level() + 1, tuner.ceiling())
       }
   } else {
-    identical(tuner, before.receiver.tuner) and @receiver.backlog == backlog
+    identical(@receiver, before.receiver)
   }
 }
 
