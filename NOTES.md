@@ -5,6 +5,8 @@
 - **Does a speed change fail or wait while bytes are being sent?** Here it waits, and the call doesn't block.
 - **Is a byte that's arriving also "leaving the wire"?** Here only bytes being sent hold up a speed change, since a peer that never pauses would hold it up for ever. The invented port finishes an arriving byte at the speed at which it began.
 - **How late is "late"?** The driver has no clock, so here it's measured by how many bytes arrived after the trigger level was reached, or after a silence. The level is lowered if that delay would leave fewer than two of the sixteen places free. A delay goes unseen if no bytes arrive during it, if the first byte after the silence doesn't fit in the buffer, or if it falls inside the handler and loses nothing.
+- **How long should a delay be remembered?** Here it fades, so that one bad moment doesn't cost interrupts for ever. A delay that comes back after it has faded loses bytes again: one of eight bytes, once a second in a stream at 115,200 baud, loses some every time. A setting for the highest level would prevent that, at the cost of more interrupts.
+- **Which matters more when the buffer is full, fewer losses or fewer interrupts?** Here it's fewer losses. A caller that's 46 bytes behind with room for 48, and reads a byte at a time, is interrupted for every byte until it catches up.
 - **Are framing errors line errors?** The spec doesn't list them, but a byte with no stop bit isn't intact, so they're reported as parity errors are.
 
 ## Rules that must always hold
@@ -13,8 +15,8 @@
 3. A speed is refused exactly when no divisor matches it within tolerance. Otherwise I get the closest one.
 4. The speed never changes while a byte is still leaving the wire.
 5. Every byte that the driver accepts from me is sent once, in order, at the speed that I had asked for when I wrote it.
-6. After a late interrupt, the trigger level leaves room for that delay to happen again.
-7. I'm not interrupted for every byte of a stream, and the last bytes of a message are never left stuck in the port.
+6. After a late interrupt, the trigger level leaves room for that delay to happen again, until it has faded.
+7. I'm not interrupted for every byte of a stream that I keep up with, and the last bytes of a message are never left stuck in the port.
 8. The driver never leaves bytes to be lost in the port while its buffer has room for them.
 9. A speed change that's waiting is made once the wire is idle.
 10. A full buffer doesn't keep the processor in the handler.
@@ -23,7 +25,6 @@
 - A frame has eight data bits and one stop bit. The parity is chosen by `open`, and doesn't change.
 - A byte with both a framing error and a parity error is reported once, as a framing error.
 - A line break is not a byte, and takes up no position. Nor do lost bytes, since the port doesn't count them. Those lost in a row are one overrun.
-- Reading into an empty buffer returns `:bytes(0)` if an intact byte is next.
 - `open` keeps what the port has already received, and waits for what it's still sending just as `set_speed` does. Until a change happens, bytes are received at the old speed.
 - A second `set_speed` replaces one that's still waiting.
 - If two divisors are equally close, the faster is used.

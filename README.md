@@ -41,7 +41,7 @@ fn main() {
 |-|-|
 | `Driver<receive_size, send_size>.open(settings, baud)` | Takes over the port, with buffers of those sizes (16 or more). The settings are `clock_hz`, `parity` (none by default) and `tolerance`, in hundredths of a percent (200 by default). |
 | `on_interrupt()` | Serves the port. Call it from the interrupt handler. |
-| `read(edit buffer)` | Returns what comes next: a run of intact `:bytes`, one `:fault`, or `:nothing`. |
+| `read(edit buffer)` | Returns what comes next: a run of intact `:bytes`, one `:fault`, or `:nothing`. With an empty buffer it returns `:bytes(0)` for as long as an intact byte is next, so don't loop on one. |
 | `write(bytes)` | Accepts as many bytes as fit, and returns how many. |
 | `set_speed(baud)` | Changes speed once the bytes already accepted have left the wire. Until then `write` accepts none. Like `open`, it fails with `UnreachableSpeed` if no divisor is within tolerance. |
 | `position()`, `send_room()`, `is_changing_speed()`, `trigger_level()` | Report the driver's state. |
@@ -90,9 +90,10 @@ These hold whatever the port's registers say, for buffer sizes of `<16, 16>`, `<
 
 **The trigger level**
 - After each call, the last level written to the port is the one that `trigger_level()` reports. It's 1 after `open` and after a speed change.
-- An interrupt counts as late by the bytes that it finds past the level, or after a silence between two bytes that it takes. The level is then low enough that the same lateness would leave two places free, or else it's 1. It drops to 1 if the interrupt finds an overrun, or a full queue that it can't empty.
-- Until the next speed change, that delay is forgotten by just one byte for each 256 later batches, and up to the limit that this sets, the level rises by one with each batch in which no burst starts.
-- A backlog is what the port holds at `open`, at a speed change or when `read` turns the receive interrupt back on. Lateness is then counted from the byte after it, and its batch can only lower the level. A full queue isn't blamed on the handler after a backlog of 14 or more, nor is an overrun within a backlog of 16.
+- After an interrupt that's seen to be late, the level is low enough that the same delay would leave two places free, or else it's 1. The delay is the number of bytes that it finds past the level, or after a silence between two bytes that it takes.
+- The level drops to 1 if an interrupt finds an overrun, or a full queue that it can't empty.
+- Until the next speed change, a delay is forgotten by just one byte for each 256 later batches. Up to the limit that this sets, the level rises by one with each batch in which no burst starts.
+- Those three make allowance for a backlog: what the port gathered before `open`, before a speed change or while the receive interrupt was off. The backlog and the byte after it aren't a delay, and their batch can only lower the level. A full queue doesn't count after a backlog of 14 or more, and nor does an overrun within one of 16.
 
 **The handler**
 - It always returns, and no call allocates, if the same is true of the board's `Uart`.
@@ -105,8 +106,9 @@ Each is about one call, and the registers that it reads and writes. They take it
 The tests run the driver on the simulator, with generated traffic, late interrupts, slow readers and stalls between register accesses, and compare what it reports with what happened on the wires. They also compare the trigger level with a plain model of its rules, and with how late each interrupt really was. Only they show that:
 - On a port that follows its data sheet, the calls add up: every byte is delivered or sent in the end, at the right speed.
 - An overrun's mark is where bytes were really lost. With prompt interrupts, a byte is lost only when both the driver's buffer and the port's are full.
+- The delay that's seen matches the real one, where bytes arrive to show it. NOTES.md says when it goes unseen.
 - The trigger level settles on the length of bursts, and a stream takes one interrupt for every 14 bytes.
 - The defaults are a tolerance of 2% and no parity.
 
 ## What's checked at run time
-The driver's indexes and arithmetic are proved not to panic, short of receiving 2^63 bytes. It checks at run time that the status register never counts more than sixteen bytes in a queue, and panics if it does.
+The driver's indexes and arithmetic are proved not to panic, short of receiving 2^63 bytes. It checks at run time that both buffer sizes are at least 16, and that the status register never counts more than sixteen bytes in a queue. It panics otherwise.

@@ -156,7 +156,7 @@ pub fn Driver.on_interrupt(edit self) uses Uart {
 }
 
 // Returns what comes next: a run of intact bytes, which it puts in `buffer`, or else one fault.
-// Call it until it returns `:nothing`.
+// Call it until it returns `:nothing`, with a buffer that isn't empty.
 pub fn Driver.read(edit self, edit buffer: [u8]) -> Received uses Uart {
   claim (old self).unread() == reported(result, buffer) + @unread()
   claim (result is :nothing) == ((old self).unread() == [])
