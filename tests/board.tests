@@ -10,9 +10,12 @@ pub const buffer_size = 32
 // One byte or fault, and its position.
 pub data Report { position: Int, event: Event }
 
-pub type Board {
+// Most tests use small buffers, which are easy to fill.
+pub type Board = SizedBoard<buffer_size>
+
+pub type SizedBoard<n> {
   pub uart: Simulator,
-  pub driver: Driver<buffer_size, buffer_size>,
+  pub driver: Driver<n, n>,
 
   // How many bits' time an interrupt waits before it's served.
   pub latency: Size = 0,
@@ -22,21 +25,21 @@ pub type Board {
   waited: Int = 0,
 }
 
-pub fn Board.new() -> Board { Board.with_port(Simulator.new()) }
+pub fn SizedBoard.new(chosen: Settings = settings) -> SizedBoard<n> {
+  SizedBoard<n>.with_port(Simulator.new(), chosen)
+}
 
-pub fn Board.with_port(take port: Simulator) -> Board {
+pub fn SizedBoard.with_port(take port: Simulator, chosen: Settings = settings) -> SizedBoard<n> {
   var simulator = port
   driver = with Uart = edit simulator {
-    Driver<buffer_size, buffer_size>.open(settings, 115_200) catch _ {
-      panic("the clock divides exactly")
-    }
+    Driver<n, n>.open(chosen, 115_200) catch _ { panic("the clock divides exactly") }
   }
 
-  Board { uart: simulator, driver }
+  SizedBoard { uart: simulator, driver }
 }
 
 // Serves interrupts for a time, in which the application does nothing.
-pub fn Board.run(edit self, bits: Size) {
+pub fn SizedBoard.run(edit self, bits: Size) {
   for _ in 0..bits {
     @uart.advance(1)
     @elapsed_bits += 1
@@ -45,14 +48,14 @@ pub fn Board.run(edit self, bits: Size) {
   }
 }
 
-pub fn Board.interrupt(edit self) {
+pub fn SizedBoard.interrupt(edit self) {
   with Uart = edit @uart { @driver.on_interrupt() }
   @interrupts += 1
   @waited = 0
 }
 
 // Reads once into a buffer of that size, and returns false if there was nothing to read.
-pub fn Board.read(edit self, size: Size) -> Bool {
+pub fn SizedBoard.read(edit self, size: Size) -> Bool {
   var buffer = List.filled(size, u8(0))
   position = @driver.position()
   received = with Uart = edit @uart { @driver.read(edit buffer) }
@@ -67,12 +70,12 @@ pub fn Board.read(edit self, size: Size) -> Bool {
   true
 }
 
-pub fn Board.write(edit self, bytes: [u8]) -> Size {
+pub fn SizedBoard.write(edit self, bytes: [u8]) -> Size {
   with Uart = edit @uart { @driver.write(bytes) }
 }
 
 // Writes all of the bytes, waiting for room if it has to.
-pub fn Board.write_all(edit self, bytes: [u8]) {
+pub fn SizedBoard.write_all(edit self, bytes: [u8]) {
   var written = @write(bytes)
   while written < bytes.size {
     @run(1)
@@ -80,14 +83,14 @@ pub fn Board.write_all(edit self, bytes: [u8]) {
   }
 }
 
-pub fn Board.set_speed(edit self, baud: u32) {
+pub fn SizedBoard.set_speed(edit self, baud: u32) {
   with Uart = edit @uart { @driver.set_speed(baud) }
 }
 
 // Runs with an application that keeps up, until all the traffic has been dealt with.
-pub fn Board.settle(edit self) {
+pub fn SizedBoard.settle(edit self) {
   for _ in 0..1_000_000 {
-    while @read(buffer_size) {}
+    while @read(n) {}
     if @uart.is_quiet() and not @uart.is_interrupting() { return }
     @run(1)
   }
@@ -96,14 +99,14 @@ pub fn Board.settle(edit self) {
 }
 
 // Has the peer send these bytes, and then pause for long enough to end the burst.
-pub fn Board.receive_burst(edit self, bytes: [u8]) {
+pub fn SizedBoard.receive_burst(edit self, bytes: [u8]) {
   @uart.peer_sends(bytes)
   @uart.peer_pauses(100)
   @settle()
 }
 
 // What the driver should have reported, worked out from what happened on the wire.
-pub fn Board.expected_reports(self) -> List<Report> {
+pub fn SizedBoard.expected_reports(self) -> List<Report> {
   var reports = List<Report>(), position = 0, is_in_gap = false
   for arrival in @uart.arrivals {
     if arrival.was_lost {
@@ -126,13 +129,15 @@ pub fn Board.expected_reports(self) -> List<Report> {
   reports
 }
 
-pub fn Board.bytes_read(self) -> List<u8> {
+pub fn SizedBoard.bytes_read(self) -> List<u8> {
   @reports.filter_map(report => if report.event is :intact(byte) { some(byte) } else { none })
 }
 
-pub fn Board.bytes_sent(self) -> List<u8> { @uart.departures.map(departure => departure.byte) }
+pub fn SizedBoard.bytes_sent(self) -> List<u8> { @uart.departures.map(departure => departure.byte) }
 
-pub fn Board.faults(self) -> List<Report> { @reports.filter(report => report.event is :fault(_)) }
+pub fn SizedBoard.faults(self) -> List<Report> {
+  @reports.filter(report => report.event is :fault(_))
+}
 
 // 0, 1, 2 and so on, so that a byte that's out of place is noticed.
 pub fn counting(size: Size) -> List<u8> { List.filled_by(size, at => u8.wrap(at)) }

@@ -2,15 +2,15 @@
 
 import random
 import ../uart { Uart }
-import ./board { Board, counting }
+import ./board { Board, SizedBoard, counting }
 
-fn Board.entries_in_port(edit self) -> Int {
+fn SizedBoard.entries_in_port(edit self) -> Int {
   uart.received_count(with Uart = edit @uart { Uart.read_status() })
 }
 
 // Lets a bit's time pass. If the port interrupts, this serves it late, and checks that the same
 // delay couldn't fill the queue at the new level.
-fn Board.tick_and_check(edit self, latency: Size) {
+fn SizedBoard.tick_and_check(edit self, latency: Size) {
   @uart.advance(1)
   if not @uart.is_interrupting() { return }
 
@@ -47,7 +47,7 @@ test "however a stream is read, the level leaves room for each delay to happen a
 }
 
 // Bursts of any length, with pauses that may or may not be long enough to count as a silence.
-fn Board.peer_sends_bursts(edit self, edit rng: random.Rng) {
+fn SizedBoard.peer_sends_bursts(edit self, edit rng: random.Rng) {
   longest = 1 + rng.below(30)
   for _ in 0..30 {
     @uart.peer_sends(counting(1 + rng.below(longest)))
