@@ -4,7 +4,7 @@
 // losses are the port's own overruns, which the port flags where they happen.
 
 import ./inbox { Event, Inbox, Received, events_of }
-import ./tuner { Backlog, Batch, Tuner }
+import ./tuner { Backlog, Batch, Level, Tuner }
 import ./uart { Uart }
 
 pub type Receiver<n> {
@@ -24,11 +24,11 @@ pub type Receiver<n> {
 }
   claim if @is_paused { @inbox.room() == 0 }
 
-pub fn Receiver.open(backlog: Backlog) -> Receiver<n> {
+pub fn Receiver.open(highest_level: Level, backlog: Backlog) -> Receiver<n> {
   require n > 0
   claim result.inbox.unread() == [] and result.inbox.position == 0
 
-  receiver = Receiver { inbox: Inbox<n>.new(), tuner: Tuner.new(), backlog }
+  receiver = Receiver { inbox: Inbox<n>.new(), tuner: Tuner.new(highest_level), backlog }
   Uart.write_trigger(receiver.tuner.level)
   receiver
 }
@@ -112,7 +112,7 @@ fn Receiver.tune(edit self, batch: Batch) {
 
 // Delays are measured in bytes, so those seen at one speed are no guide to another.
 pub fn Receiver.restart_tuning(edit self, backlog: Backlog) {
-  @tuner = Tuner.new()
+  @tuner = Tuner.new(@tuner.highest_level)
   @backlog = backlog
   Uart.write_trigger(@tuner.level)
 }

@@ -17,13 +17,23 @@ claim never uses Uart.write_line except [Driver.open, Driver.on_interrupt, Drive
 
 pub type Hertz = divisor.Hertz
 pub type Tolerance = divisor.Tolerance
+pub type Level = tuner.Level
 pub type Received = inbox.Received
 pub type Fault = inbox.Fault
 pub type FaultKind = inbox.FaultKind
 pub type Event = inbox.Event
 
-// The default tolerance is 2%, which leaves the peer as much again before bits are misread.
-pub data Settings { clock_hz: Hertz, parity: Parity = :no_parity, tolerance: Tolerance = 200 }
+pub data Settings {
+  clock_hz: Hertz,
+  parity: Parity = :no_parity,
+
+  // The default is 2%, which leaves the peer as much again before bits are misread.
+  tolerance: Tolerance = 200,
+
+  // The trigger level never goes above this. The delays that the driver sees fade, so if you know
+  // how many bytes late an interrupt can be, choose 14 less that.
+  highest_level: Level = tuner.max_level,
+}
 
 pub data UnreachableSpeed { baud: u32 }
 
@@ -89,7 +99,7 @@ pub fn Driver.open(settings: Settings, baud: u32) -> Driver<receive_size, send_s
   status = Uart.read_status()
   var driver = Driver {
     settings,
-    receiver: Receiver<receive_size>.open(uart.received_count(status)),
+    receiver: Receiver<receive_size>.open(settings.highest_level, uart.received_count(status)),
     sender: Sender<send_size>.new(settings.parity),
   }
 
@@ -292,7 +302,9 @@ spec fn Driver.is_tuned(self, before: Driver<receive_size, send_size>, status: u
 
 // It's back at the safest level, remembers no delays, and won't take what's waiting for one.
 spec fn Driver.has_fresh_tuning(self) -> Bool {
-  @trigger_level() == 1 and identical(@receiver.tuner, Tuner.new()) and @has_counted_backlog()
+  @trigger_level() == 1
+    and identical(@receiver.tuner, Tuner.new(@settings.highest_level))
+    and @has_counted_backlog()
 }
 
 // The backlog is just the entries that this call has seen in the port, and left there.

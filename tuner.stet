@@ -2,12 +2,12 @@
 //
 // A high level saves interrupts. But it leaves less room for the bytes that arrive while one waits,
 // and a burst that's too short to reach it sits there until the silence. So the level follows the
-// length of the bursts, under a ceiling that's set by the worst recent delay.
+// length of the bursts, under a ceiling that's set by the worst recent delay or by the caller.
 
 import ./uart { queue_size }
 
 // Two places are left for a delay that's a little worse than any so far.
-const max_level = queue_size - 2
+pub const max_level = queue_size - 2
 
 // A delay is forgotten by one byte after this many interrupts that were served sooner.
 const patience = 256
@@ -38,16 +38,17 @@ pub data Batch {
 // It starts at the safest level, so that it learns of delays before they can lose anything.
 pub type Tuner {
   pub readonly level: Level = 1,
+  pub readonly highest_level: Level,
   worst_delay: Delay = 0,
   prompt_interrupts: Size = 0,
   short_bursts: Size = 0,
   longest_short_burst: Level = 1,
 } where prompt_interrupts < patience and short_bursts < short_bursts_needed
 
-pub fn Tuner.new() -> Tuner {
+pub fn Tuner.new(highest_level: Level) -> Tuner {
   claim result.level == 1 and result.caution() == 0
 
-  Tuner {}
+  Tuner { highest_level }
 }
 
 pub fn Tuner.observe(edit self, batch: Batch) {
@@ -75,7 +76,7 @@ pub fn Tuner.observe(edit self, batch: Batch) {
   }
 
   wanted = if batch.backlog == 0 { @level_for_traffic(batch) } else { @level }
-  @level = min(wanted, max_level - @worst_delay)
+  @level = min(wanted, min(@highest_level, max_level - @worst_delay))
 }
 
 // How many of the `found` entries came after the level or a silence had called for an interrupt,
@@ -91,8 +92,8 @@ pub spec fn leaves_room(late: Int, level: Int) -> Bool { level + late <= 14 or l
 // The worst recent delay, in 256ths of a byte.
 pub spec fn Tuner.caution(self) -> Int { 256 * @worst_delay - @prompt_interrupts }
 
-// The highest level at which that delay would leave two places free.
-pub spec fn Tuner.ceiling(self) -> Int { 14 - @caution().ceil_div(256) }
+// The highest level that the caller allows, and at which that delay would leave two places free.
+pub spec fn Tuner.ceiling(self) -> Int { min(@highest_level, 14 - @caution().ceil_div(256)) }
 
 // A delay counts in full at once, and fades by a 256th of a byte with each later batch that has no
 // backlog.

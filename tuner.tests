@@ -6,7 +6,7 @@ fn Tuner.stream(edit self, interrupts: Int, delay: Int) {
 }
 
 fn tuner_at_top() -> Tuner {
-  var tuner = Tuner.new()
+  var tuner = Tuner.new(14)
   tuner.stream(13, delay: 0)
   tuner
 }
@@ -80,7 +80,7 @@ fn Model.follow_bursts(edit self, batch: Batch) {
 }
 
 test "the level follows the rules through long runs, with rare delays" {
-  var rng = random.new(each(0..12)), tuner = Tuner.new(), model = Model {}
+  var rng = random.new(each(0..12)), tuner = Tuner.new(14), model = Model {}
   for _ in 0..100 {
     // Each kind of traffic lasts for a while, or the level would never settle.
     is_stream = rng.below(2) == 0

@@ -22,6 +22,9 @@ pub type SizedBoard<n> {
   pub interrupts: Int = 0,
   pub elapsed_bits: Int = 0,
   pub reports: List<Report> = [],
+
+  // The highest trigger level that the port has had as time passed.
+  pub peak_level: Int = 0,
   waited: Int = 0,
 }
 
@@ -43,6 +46,7 @@ pub fn SizedBoard.run(edit self, bits: Size) {
   for _ in 0..bits {
     @uart.advance(1)
     @elapsed_bits += 1
+    @peak_level = max(@peak_level, @uart.trigger_level)
     @waited = if @uart.is_interrupting() { @waited + 1 } else { 0 }
     if @waited > @latency { @interrupt() }
   }

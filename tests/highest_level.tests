@@ -1,0 +1,112 @@
+// A caller that knows its worst delay caps the trigger level.
+
+import serialport { Level, Settings }
+import ./board { SizedBoard, counting, settings }
+
+type LargeBoard = SizedBoard<256>
+
+fn capped_at(highest_level: Level) -> LargeBoard {
+  LargeBoard.new(Settings { ..settings, highest_level })
+}
+
+// Runs for a time, with an application that reads everything after each interrupt.
+fn SizedBoard.keep_up(edit self, bits: Size) {
+  for _ in 0..bits {
+    @run(1)
+    while @read(n) {}
+  }
+}
+
+// Serves the next interrupt this many bits late.
+fn SizedBoard.serve_one_late(edit self, bits: Size) {
+  served = @interrupts
+  @latency = bits
+  while @interrupts == served { @keep_up(1) }
+  @latency = 0
+}
+
+test "a stream brings the level to the highest, and then takes an interrupt for each batch" {
+  var board = capped_at(6)
+  board.uart.peer_sends(counting(616))
+  board.keep_up(160)
+  expect board.interrupts == 6 and board.bytes_read() == counting(16)
+  board.settle()
+  expect board.interrupts == 106 and board.bytes_read() == counting(616)
+  expect board.uart.trigger_level == 6 and board.peak_level == 6
+}
+
+fn SizedBoard.receive_with_a_delay_each_second(edit self) {
+  @uart.peer_sends(counting(70_000))
+  for second in 1..=5 {
+    @keep_up(second * 115_200 - @elapsed_bits)
+    @serve_one_late(80)
+  }
+
+  @settle()
+}
+
+test "a delay that comes back after it has faded loses nothing, if the highest level allows for it" {
+  var board = capped_at(6)
+  board.receive_with_a_delay_each_second()
+  expect board.bytes_read() == counting(70_000) and board.faults() == [] and board.peak_level == 6
+}
+
+test "with no setting, that delay loses bytes every time" {
+  var board = LargeBoard.new()
+  board.receive_with_a_delay_each_second()
+  expect board.faults().size == 5 and board.faults().all(fault => fault.event is :fault(:overrun))
+  expect board.reports == board.expected_reports()
+}
+
+test "the highest level and a remembered delay don't add up" {
+  var board = capped_at(10)
+  board.uart.peer_sends(counting(20_000))
+  board.keep_up(10_000)
+  expect board.uart.trigger_level == 10
+  board.serve_one_late(30)
+  expect board.uart.trigger_level == 10
+
+  board.keep_up(10_000)
+  board.serve_one_late(60)
+  expect board.uart.trigger_level == 8
+
+  board.settle()
+  expect board.bytes_read() == counting(20_000) and board.faults() == []
+  expect board.uart.trigger_level == 10 and board.peak_level == 10
+}
+
+test "the level follows the length of bursts, up to the highest" {
+  var board = capped_at(8)
+  for _ in 0..50 { board.receive_burst(counting(5)) }
+  expect board.uart.trigger_level == 5
+  for _ in 0..50 { board.receive_burst(counting(12)) }
+  expect board.uart.trigger_level == 8 and board.peak_level == 8
+}
+
+test "a new speed keeps the highest level, whether it has to wait or is set at once" {
+  unsent = each(40, 0)
+  var board = capped_at(6)
+  board.receive_burst(counting(200))
+  expect board.uart.trigger_level == 6
+
+  board.write_all(counting(unsent))
+  board.set_speed(9600)
+  expect board.driver.is_changing_speed() == (unsent > 0)
+  board.settle()
+  expect board.uart.divisor == 12 and board.uart.trigger_level == 1
+
+  board.receive_burst(counting(1000))
+  expect board.uart.trigger_level == 6 and board.peak_level == 6
+}
+
+test "a highest level of 1 costs an interrupt for every byte" {
+  var board = capped_at(1)
+  board.receive_burst(counting(100))
+  expect board.interrupts == 100 and board.bytes_read() == counting(100) and board.peak_level == 1
+}
+
+test "the highest level is 14 unless the caller chooses another" {
+  var board = if each(true, false) { capped_at(14) } else { LargeBoard.new() }
+  board.receive_burst(counting(200))
+  expect board.uart.trigger_level == 14
+}
