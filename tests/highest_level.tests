@@ -110,3 +110,10 @@ test "the highest level is 14 unless the caller chooses another" {
   board.receive_burst(counting(200))
   expect board.uart.trigger_level == 14
 }
+
+// test/refused_levels.sh has the callers that don't check first.
+test "a caller can check a highest level that it has worked out" {
+  wanted = each(-1..=17)
+  expect Level.of(wanted).map(level => Int(level))
+    == if 1 <= wanted <= 14 { some(wanted) } else { none }
+}
