@@ -5,8 +5,8 @@ fn Tuner.stream(edit self, interrupts: Int, delay: Int) {
   for _ in 0..interrupts { @observe(Batch { size: @level + delay }) }
 }
 
-fn tuner_at_top() -> Tuner {
-  var tuner = Tuner.new(14)
+fn tuner_at_top(highest_level: Level = 14) -> Tuner {
+  var tuner = Tuner.new(highest_level)
   tuner.stream(13, delay: 0)
   tuner
 }
@@ -43,6 +43,7 @@ test "four short bursts in a row lower the level to the longest of them" {
 
 // The rules in NOTES.md, worked out from the whole history.
 type Model {
+  highest_level: Int,
   level: Int = 1,
   batches: Int = 0,
   delays: List<(Int, Int)> = [],
@@ -63,6 +64,8 @@ fn Model.observe(edit self, batch: Batch) {
   for (seen_at, delay) in @delays {
     @level = min(@level, 14 - max(delay - (@batches - seen_at) / 256, 0))
   }
+
+  @level = min(@level, @highest_level)
 }
 
 fn Model.follow_bursts(edit self, batch: Batch) {
@@ -80,7 +83,9 @@ fn Model.follow_bursts(edit self, batch: Batch) {
 }
 
 test "the level follows the rules through long runs, with rare delays" {
-  var rng = random.new(each(0..12)), tuner = Tuner.new(14), model = Model {}
+  highest_level = each(Level(14), 9, 3)
+  var rng = random.new(each(0..12))
+  var tuner = Tuner.new(highest_level), model = Model { highest_level }
   for _ in 0..100 {
     // Each kind of traffic lasts for a while, or the level would never settle.
     is_stream = rng.below(2) == 0
@@ -113,7 +118,8 @@ test "the level follows the rules through long runs, with rare delays" {
 
 test "the level follows the rules for any batches" (batches: List<Batch>) {
   is_plain = each(true, false)
-  var tuner = tuner_at_top(), model = Model { level: 14 }
+  highest_level = Level(each(1..=14))
+  var tuner = tuner_at_top(highest_level), model = Model { highest_level, level: highest_level }
   for drawn in batches {
     // Most real batches have no backlog and no silence, but few generated ones would.
     batch = if is_plain { Batch { ..drawn, backlog: 0, before_silence: 16 } } else { drawn }

@@ -1,6 +1,9 @@
 // A caller that knows its worst delay caps the trigger level.
 
+import random
 import serialport { Level, Settings }
+import ../simulator { Simulator }
+import ../uart
 import ./board { SizedBoard, counting, settings }
 
 type LargeBoard = SizedBoard<256>
@@ -109,6 +112,59 @@ test "the highest level is 14 unless the caller chooses another" {
   var board = if each(true, false) { capped_at(14) } else { LargeBoard.new() }
   board.receive_burst(counting(200))
   expect board.uart.trigger_level == 14
+}
+
+test "no delay within 14 less the highest level loses anything, however sudden it is" (
+  seed: u64,
+  highest_level: Level,
+  parity: uart.Parity,
+) {
+  // These are the smallest buffers that a caller can choose.
+  var rng = random.new(seed)
+  var board = SizedBoard<16>.new(Settings { ..settings, parity, highest_level })
+  longest_delay = (14 - highest_level) * board.uart.frame_bits()
+  for _ in 0..60 {
+    match rng.below(10) {
+      0..=2 => board.uart.peer_sends(counting(rng.below(150)))
+      3 => board.uart.peer_pauses(rng.below(120))
+      4 => _ = board.write(counting(rng.below(40)))
+      5 => if rng.below(4) == 0 { board.set_speed(115_200) }
+      6 => board.latency = longest_delay
+      7 => board.latency = rng.below(longest_delay + 1)
+      else => board.latency = 0
+    }
+
+    board.keep_up(rng.below(400))
+  }
+
+  board.settle()
+  expect board.faults() == [] and board.reports == board.expected_reports()
+  expect board.peak_level <= highest_level
+}
+
+test "the longest of those delays loses nothing when it's the first that the driver has seen" {
+  highest_level = Level(each(1..=14))
+  var board = capped_at(highest_level)
+  board.uart.peer_sends(counting(400))
+  board.keep_up(2000)
+  expect board.uart.trigger_level == highest_level
+  board.serve_one_late((14 - highest_level) * 10)
+  board.settle()
+  expect board.bytes_read() == counting(400) and board.faults() == []
+  expect board.uart.trigger_level == highest_level
+}
+
+test "what arrived before opening leaves less room for a delay, unless the caller takes it first" {
+  is_taken = each(true, false)
+  var port = Simulator.new()
+  port.peer_sends(counting(100))
+  port.advance(120)
+  var board = LargeBoard.with_port(port, Settings { ..settings, highest_level: 6 })
+  if is_taken { board.interrupt() }
+  board.serve_one_late(80)
+  board.settle()
+  expect board.reports == board.expected_reports()
+  expect board.faults().size == if is_taken { 0 } else { 1 }
 }
 
 // test/refused_levels.sh has the callers that don't check first.

@@ -1,8 +1,9 @@
 // The peer, the application and the interrupt handler all act at once, in a generated order.
 
 import random
+import serialport { Level, Settings }
 import ../simulator { Departure, Frame }
-import ./board { Board }
+import ./board { Board, settings }
 
 table Speed | baud: u32 | divisor: u16 {
   slow      | 9600      | 12
@@ -58,15 +59,16 @@ fn take_step(edit board: Board, edit promised: Promised, step: Step) {
 }
 
 // Runs the steps, and compares what the application saw with what happened on the wires.
-fn checked_run(steps: [Step]) -> Board {
-  var board = Board.new(), promised = Promised {}
+fn checked_run(steps: [Step], highest_level: Level = 14) -> Board {
+  var board = Board.new(Settings { ..settings, highest_level }), promised = Promised {}
   for step in steps {
     take_step(edit board, edit promised, step)
     expect board.uart.trigger_level == board.driver.trigger_level()
+    expect board.uart.trigger_level <= highest_level
   }
 
   board.settle()
-  expect board.reports == board.expected_reports()
+  expect board.reports == board.expected_reports() and board.peak_level <= highest_level
   expect board.uart.departures == promised.departures
   expect board.uart.divisor == promised.divisor and not board.driver.is_changing_speed()
   board
@@ -74,6 +76,13 @@ fn checked_run(steps: [Step]) -> Board {
 
 test "whatever happens, the application sees what happened on the wires" (steps: List<Step>) {
   _ = checked_run(steps)
+}
+
+test "so it does with any highest level, which is never passed" (
+  steps: List<Step>,
+  highest_level: Level,
+) {
+  _ = checked_run(steps, highest_level)
 }
 
 fn random_step(edit rng: random.Rng) -> Step {
@@ -96,7 +105,7 @@ fn random_step(edit rng: random.Rng) -> Step {
 test "the same holds in long runs, which have many losses" {
   var rng = random.new(each(0..20)), steps = List<Step>()
   for _ in 0..2000 { steps.push(random_step(edit rng)) }
-  board = checked_run(steps)
+  board = checked_run(steps, highest_level: each(Level(14), 4))
   expect board.faults().count(report => report.event is :fault(:overrun)) >= 10
   expect board.bytes_read().size >= 1000 and board.bytes_sent().size >= 500
 }
