@@ -54,6 +54,8 @@ pub unique type Driver<receive_size, send_size> {
   causes: u8 = 0,
 }
   claim @sender.parity == @settings.parity
+  claim @receiver.tuner.highest_level == @settings.highest_level
+  claim @trigger_level() <= @settings.highest_level
   claim every pub method { @settings == old @settings }
   claim every pub method {
     @trigger_level() == (last_trigger_written() else (old self).trigger_level())
@@ -64,6 +66,9 @@ pub unique type Driver<receive_size, send_size> {
   }
   claim every pub method {
     before Uart.write_line(_, parity) { parity == old @settings.parity }
+  }
+  claim every pub method {
+    before Uart.write_trigger(level) { level <= old @settings.highest_level }
   }
   claim every pub method {
     before Uart.write_data(_) { has_send_room() }
@@ -86,6 +91,7 @@ pub fn Driver.open(settings: Settings, baud: u32) -> Driver<receive_size, send_s
   claim if succeeds { is_best(settings, baud, result.requested_divisor()) }
   claim before Uart.write_line(chosen, _) { is_wire_idle() and is_best(settings, baud, chosen) }
   claim before Uart.write_line(_, parity) { parity == settings.parity }
+  claim before Uart.write_trigger(level) { level <= settings.highest_level }
   claim if succeeds { result.changed_speed_if_idle([]) }
   claim if succeeds { result.receiver.excused == 0 }
   claim if succeeds { result.has_fresh_tuning() and last_trigger_written() == 1 }

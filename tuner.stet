@@ -44,9 +44,10 @@ pub type Tuner {
   short_bursts: Size = 0,
   longest_short_burst: Level = 1,
 } where prompt_interrupts < patience and short_bursts < short_bursts_needed
+  claim @level <= @highest_level
 
 pub fn Tuner.new(highest_level: Level) -> Tuner {
-  claim result.level == 1 and result.caution() == 0
+  claim result.level == 1 and result.caution() == 0 and result.highest_level == highest_level
 
   Tuner { highest_level }
 }
@@ -56,6 +57,7 @@ pub fn Tuner.observe(edit self, batch: Batch) {
 
   claim leaves_room(late, @level)
   claim if batch.overran { @level == 1 }
+  claim @highest_level == old @highest_level
 
   // One good interrupt never undoes what was learned from a late one.
   claim @level <= old @level + 1
