@@ -39,7 +39,7 @@ fn main() {
 
 | Call | What it does |
 |-|-|
-| `Driver<receive_size, send_size>.open(settings, baud)` | Takes over the port, with buffers of those sizes (16 or more). The settings are `clock_hz`, `parity` (none by default) and `tolerance`, in hundredths of a percent (200 by default). |
+| `Driver<receive_size, send_size>.open(settings, baud)` | Takes over the port, with buffers of those sizes (16 or more). The settings are `clock_hz`, `parity` (none by default), `tolerance`, in hundredths of a percent (200 by default), and `highest_level`, which caps the trigger level (from 1 to 14, and 14 by default). |
 | `on_interrupt()` | Serves the port. Call it from the interrupt handler. |
 | `read(edit buffer)` | Returns what comes next: a run of intact `:bytes`, one `:fault`, or `:nothing`. With an empty buffer it returns `:bytes(0)` for as long as an intact byte is next, so don't loop on one. |
 | `write(bytes)` | Accepts as many bytes as fit, and returns how many. |
@@ -49,6 +49,29 @@ fn main() {
 **Calls mustn't overlap.** Mask the port's interrupt in the processor around the calls that you make outside its handler.
 
 A fault is a `:parity_error(byte)`, a `:framing_error(byte)`, a `:line_break` or an `:overrun`. Its position is the number of bytes, intact or spoiled, that were received before it. If you stop reading, the driver's buffer fills and then the port's, and only then is there an overrun.
+
+## Allowing for a delay that you know of
+The driver has no clock, so it counts a delay in the bytes that arrive during it. A delay goes unseen if no bytes arrive in it, if the first byte after a silence doesn't fit in the buffer, or if it falls inside the handler and loses nothing. One that's seen fades, so a long delay that's rare can lose bytes every time.
+
+If you know your longest delay, work out `highest_level` from it:
+
+```text
+bytes late    = microseconds × baud ÷ (bits in a frame × 1,000,000), rounded up
+highest_level = 14 − bytes late
+```
+
+A frame has 10 bits, or 11 with parity. Use the fastest speed that you'll set, since the setting stays the same when the speed changes. Count all the time from the port's interrupt until the handler has emptied the port, including any for which you mask it.
+
+For example, 690 microseconds at 115,200 baud with no parity is 690 × 115,200 ÷ 10,000,000 = 7.95 bytes. That rounds up to 8, so the highest level is 6:
+
+```stet
+Driver<256, 256>.open(Settings { clock_hz: 1_843_200, highest_level: 6 }, 115_200)
+```
+
+If you keep up with reading, no delay up to that long then loses anything, however rare or sudden it is. The cost is an interrupt for every 6 bytes of a stream, and at 1 there's one for every byte. If the answer is below 1, no setting gives that promise, so shorten the delay or lower the speed.
+
+- Bytes that the port gathered before `open` take up the room that's left for a delay. If the peer may already be sending, call `on_interrupt` straight after `open`.
+- The setting's type is `Level`. The compiler refuses a number outside 1 to 14, and one that's only known at run time panics as you build the `Settings`, before the port is touched. To check it first, use `Level.of(n)`, which returns none for those.
 
 ## The demo
 `stet run demo/main.stet` sends a simulated board several kinds of traffic:
@@ -69,7 +92,7 @@ Sent H at 9600 baud
 Sent i at 9600 baud
 ```
 
-A stream that's served on time costs one interrupt and 15 register reads for every 14 bytes. The driver's own work to receive a byte and send it back took about 3 ns on an x86-64 server, over 1 GiB. To time it, run `stet build bench/main.stet -o tmp/bench && tmp/bench`.
+With the default settings, a stream that's served on time costs one interrupt and 15 register reads for every 14 bytes. The driver's own work to receive a byte and send it back took about 3 ns on an x86-64 server, over 1 GiB. To time it, run `stet build bench/main.stet -o tmp/bench && tmp/bench`.
 
 ## What's proved
 These hold whatever the port's registers say, for buffer sizes of `<16, 16>`, `<100, 37>` and `<256, 256>`. To cover another pair, add it to proved.stet.
@@ -89,10 +112,11 @@ These hold whatever the port's registers say, for buffer sizes of `<16, 16>`, `<
 - A waiting change is made by the first interrupt that finds all that to be so, or at once if `open` or `set_speed` does. Until then, an interrupt that leads to it is on.
 
 **The trigger level**
+- No level above the `highest_level` that was given to `open` is ever written to the port, before or after a speed change.
 - After each call, the last level written to the port is the one that `trigger_level()` reports. It's 1 after `open` and after a speed change.
 - After an interrupt that's seen to be late, the level is low enough that the same delay would leave two places free, or else it's 1. The delay is the number of bytes that it finds past the level, or after a silence between two bytes that it takes.
 - The level drops to 1 if an interrupt finds an overrun, or a full queue that it can't empty.
-- Until the next speed change, a delay is forgotten by just one byte for each 256 later batches. Up to the limit that this sets, the level rises by one with each batch in which no burst starts.
+- Until the next speed change, a delay is forgotten by just one byte for each 256 later batches. Up to the lower of `highest_level` and 14 less that delay, the level rises by one with each batch in which no burst starts.
 - Those three make allowance for a backlog: what the port gathered before `open`, before a speed change or while the receive interrupt was off. The backlog and the byte after it aren't a delay, and their batch can only lower the level. A full queue doesn't count after a backlog of 14 or more, and nor does an overrun within one of 16.
 
 **The handler**
@@ -106,9 +130,10 @@ Each is about one call, and the registers that it reads and writes. They take it
 The tests run the driver on the simulator, with generated traffic, late interrupts, slow readers and stalls between register accesses, and compare what it reports with what happened on the wires. They also compare the trigger level with a plain model of its rules, and with how late each interrupt really was. Only they show that:
 - On a port that follows its data sheet, the calls add up: every byte is delivered or sent in the end, at the right speed.
 - An overrun's mark is where bytes were really lost. With prompt interrupts, a byte is lost only when both the driver's buffer and the port's are full.
-- The delay that's seen matches the real one, where bytes arrive to show it. NOTES.md says when it goes unseen.
-- The trigger level settles on the length of bursts, and a stream takes one interrupt for every 14 bytes.
-- The defaults are a tolerance of 2% and no parity.
+- The delay that's seen matches the real one, where bytes arrive to show it.
+- A caller that keeps up loses nothing if no interrupt is more bytes late than 14 less `highest_level`.
+- The trigger level settles on the length of bursts, and a stream takes one interrupt for every `highest_level` bytes.
+- The defaults are a tolerance of 2%, no parity and a highest level of 14.
 
 ## What's checked at run time
 The driver's indexes and arithmetic are proved not to panic, short of receiving 2^63 bytes. It checks at run time that both buffer sizes are at least 16, and that the status register never counts more than sixteen bytes in a queue. It panics otherwise.
