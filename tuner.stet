@@ -78,7 +78,7 @@ pub fn Tuner.observe(edit self, batch: Batch) {
   }
 
   wanted = if batch.backlog == 0 { @level_for_traffic(batch) } else { @level }
-  @level = min(wanted, min(@highest_level, max_level - @worst_delay))
+  @level = min(wanted, max_level - @worst_delay)
 }
 
 // How many of the `found` entries came after the level or a silence had called for an interrupt,
@@ -131,8 +131,8 @@ fn Tuner.level_for_traffic(edit self, batch: Batch) -> Int {
   if not is_short_burst {
     @short_bursts = 0
 
-    // A burst that needs a second interrupt is longer than the level.
-    return if batch.starts_burst { @level } else { @level + 1 }
+    // A burst that needs a second interrupt is longer than the level. Nothing else raises it.
+    return if batch.starts_burst { @level } else { min(@level + 1, @highest_level) }
   }
 
   @longest_short_burst = max(batch.size, if @short_bursts > 0 { @longest_short_burst } else { 1 })
