@@ -1,7 +1,7 @@
 # Notes
 
 ## Open questions about the spec
-- **Does rule 12 cover what the port gathered before `open`?** Here it doesn't, since the caller hasn't kept up with those bytes, and `open` still leaves them in the port. With a highest level of 6, twelve of them and a first interrupt that's eight bytes late make an overrun, which is marked. Calling `on_interrupt` straight after `open` avoids that.
+None.
 
 ## Rules that must always hold
 1. I get every byte that the port received intact, once and in order, however slowly I read.
@@ -12,12 +12,16 @@
 6. After a late interrupt, the trigger level leaves room for that delay to happen again, until it has faded.
 7. I'm not interrupted for every byte of a stream that I keep up with, unless I chose a highest level of 1, and the last bytes of a message are never left stuck in the port.
 8. The driver never leaves bytes to be lost in the port while its buffer has room for them.
-9. A speed change that's waiting is made once the wire is idle.
+9. A speed change that's waiting is made once the wire is idle, and CTS is holding up none of my bytes.
 10. A full buffer doesn't keep the processor in the handler.
 11. The trigger level is never above the highest level that I chose.
 12. If I keep up with reading, and no interrupt is more bytes late than 14 less my highest level, I lose nothing, however rare or sudden the delays are.
+13. With flow control, I lose nothing however slowly I read, if the peer keeps within my allowance and no interrupt is more bytes late than 14 less my highest level.
+14. With flow control, no more than 17 of my bytes finish while CTS stays off.
+15. Flow control never leaves the line stuck. If I keep reading, the peer may send again, and whenever CTS is on, my waiting bytes go out with no further call from me.
 
 ## Other rules
+- Rules 12 and 13 don't cover what the port gathered before `open`, which takes up the room that's left for a delay. Any loss is marked, and calling `on_interrupt` straight after `open` frees that room.
 - A frame has eight data bits and one stop bit. The parity is chosen by `open`, and doesn't change.
 - Framing errors are reported as line errors. A byte with both a framing error and a parity error is reported once, as a framing error.
 - A line break is not a byte, and takes up no position. Nor do lost bytes, since the port doesn't count them. Those lost in a row are one overrun.
@@ -35,3 +39,12 @@
 - An interrupt that's two or more bytes late, finds the port's queue full and can't take all of it counts as an overrun, since it can't see whether there was one.
 - What the port holds at `open`, at a speed change, or when a `read` makes room for bytes that didn't fit is a backlog. It isn't counted as a delay, and nor is the one byte after it. If it fills the port, an overrun that's marked in it doesn't count either. The batch that takes it can lower the level for a delay beyond that, but doesn't move it otherwise, or help to forget a delay.
 - When the buffer is full, fewer losses matter more than fewer interrupts. A caller that's 46 bytes behind with room for 48, and reads a byte at a time, is interrupted for every byte until it catches up.
+- Flow control is chosen by `open`, doesn't change, and is off by default. Without it, the driver ignores CTS and never touches RTS.
+- The allowance is 17 by default, and from 1 to one less than the receive buffer's size. Any other is refused before the port is touched. If the speed is unreachable too, that's the failure that's reported.
+- The stop mark is the buffer's size less the allowance. RTS goes off in the first interrupt that leaves at least that many places taken.
+- RTS comes on in the first read or interrupt that leaves at most half the stop mark taken, rounded down, and nothing that it saw waiting in the port. A read that could turn it on always looks at the port. Otherwise RTS stays as it was, also through a speed change.
+- `open` turns RTS on if the port holds nothing received, even if its speed has to wait, and otherwise off.
+- Time for which the peer is held off is never a delay. The frames that it finishes after RTS goes off can show one, as any others do.
+- With flow control, the port is only given bytes in a call that has seen CTS on. `write` still accepts all that fits, and waiting for CTS causes no interrupts until it's on.
+- The driver says that it has stopped for want of CTS if it holds bytes to send, and CTS was off when it last tried to give them to the port.
+- Neither direction holds up the other.
