@@ -34,4 +34,5 @@ Unplugged is Uart {
   fn write_line(self, _divisor: Divisor, _parity: Parity) {}
   fn write_trigger(self, _level: TriggerLevel) {}
   fn write_interrupts(self, _causes: u8) {}
+  fn write_rts(self, _is_on: Bool) {}
 }

@@ -18,8 +18,10 @@ pub type Simulator {
   pub readonly divisor: Divisor = 1,
   pub readonly parity: Parity = :no_parity,
   pub readonly trigger_level: TriggerLevel = 1,
+  pub readonly is_rts_on: Bool = false,
+  pub readonly is_cts_on: Bool = false,
 
-  // What really happened on the two wires, to compare with what a driver says.
+  // What really happened on the two data wires, to compare with what a driver says.
   pub readonly arrivals: List<Arrival> = [],
   pub readonly departures: List<Departure> = [],
 
@@ -34,6 +36,11 @@ pub type Simulator {
   idle_bits: Int = 0,
   is_between_bursts: Bool = true,
   has_silence: Bool = false,
+
+  // How many frames the peer finishes after RTS goes off, or none if it ignores RTS.
+  frames_to_stop: Size? = none,
+  frames_left: Size = 0,
+  is_mid_frame: Bool = false,
 
   send_queue: Deque<u8> = Deque(),
   outgoing: Stretch<u8> = Stretch { carries: none, bits_left: 0 },
@@ -60,6 +67,20 @@ pub fn Simulator.peer_pauses(edit self, bits: Size) {
   }
 }
 
+// CTS starts off.
+pub fn Simulator.peer_sets_cts(edit self, is_on: Bool) { @is_cts_on = is_on }
+
+// From now on, the peer finishes this many frames each time that RTS goes off, counting any under
+// way, and then waits for it to come on. If RTS is off already, it waits at once. It never cuts a
+// frame short.
+pub fn Simulator.peer_obeys_rts(edit self, after_frames: Size) { @frames_to_stop = after_frames }
+
+// The byte whose frame begins with the next bit. To wire two ports together, have the other's peer
+// send it.
+pub fn Simulator.starting_byte(self) -> u8? {
+  if @outgoing.carries is none { @send_queue.first() } else { none }
+}
+
 // Lets time pass just before a register access, as when a more urgent interrupt cuts in. Each call
 // applies to one more of the accesses to come.
 pub fn Simulator.stall_next_access(edit self, bits: Size) { @stalls.push_back(bits) }
@@ -69,6 +90,7 @@ pub fn Simulator.is_interrupting(self) -> Bool {
   if @receive_queue.size >= @trigger_level or @has_silence { causes |= uart.on_receive }
   if @send_queue.size <= uart.send_low_level { causes |= uart.on_send_room }
   if not @is_sending() { causes |= uart.on_send_done }
+  if @is_cts_on { causes |= uart.on_cts }
   (causes & @enabled) != 0
 }
 
@@ -86,14 +108,24 @@ pub fn Simulator.advance(edit self, bits: Size) {
 
 fn Simulator.is_sending(self) -> Bool { @outgoing.carries is not none or @send_queue.size > 0 }
 
+fn Simulator.is_peer_waiting(self) -> Bool {
+  if @is_rts_on or @frames_to_stop is none or @frames_left > 0 or @is_mid_frame { return false }
+  @incoming.first() is some(next) and next.carries is not none
+}
+
 fn Simulator.receive_bit(edit self) {
-  var stretch = @incoming.pop_front() else Stretch<Frame> { carries: none, bits_left: 1 }
+  next = if @is_peer_waiting() { none } else { @incoming.pop_front() }
+  var stretch = next else Stretch<Frame> { carries: none, bits_left: 1 }
   stretch.bits_left -= 1
   if stretch.bits_left > 0 { @incoming.push_front(stretch) }
 
   if stretch.carries is some(frame) {
     @idle_bits = 0
-    if stretch.bits_left == 0 { @queue_frame(frame) }
+    @is_mid_frame = stretch.bits_left > 0
+    if not @is_mid_frame {
+      @queue_frame(frame)
+      if @frames_left > 0 { @frames_left -= 1 }
+    }
   } else {
     @idle_bits += 1
     if @idle_bits >= uart.silence_frames * @frame_bits() {
@@ -151,6 +183,7 @@ pub Simulator is Uart {
     var status = u16(@receive_queue.size) | (u16(@send_queue.size) << 8)
     if @has_silence { status |= uart.status_silence }
     if @outgoing.carries is not none { status |= uart.status_shifting }
+    if @is_cts_on { status |= uart.status_cts }
     status
   }
 
@@ -186,5 +219,11 @@ pub Simulator is Uart {
   fn write_interrupts(edit self, causes: u8) {
     @begin_access()
     @enabled = causes
+  }
+
+  fn write_rts(edit self, is_on: Bool) {
+    @begin_access()
+    if @is_rts_on and not is_on and @frames_to_stop is some(frames) { @frames_left = frames }
+    @is_rts_on = is_on
   }
 }

@@ -53,3 +53,52 @@ test "time passes before an access that is stalled" {
   expect Uart.read_status() == 0
   expect Uart.read_status() == 2
 }
+
+test "the port shows CTS, and can interrupt for as long as it's on" {
+  Uart.write_interrupts(uart.on_cts)
+  expect Uart.read_status() == 0 and not Uart.is_interrupting()
+  Uart.peer_sets_cts(true)
+  expect Uart.read_status() == 0x4000 and Uart.is_interrupting()
+  Uart.write_interrupts(0)
+  expect not Uart.is_interrupting()
+}
+
+test "the port sends and receives while RTS and CTS are off" {
+  expect not Uart.is_rts_on and not Uart.is_cts_on
+  Uart.peer_sends("a")
+  Uart.write_data('b')
+  Uart.advance(10)
+  expect Uart.read_data() == 0x1061 and Uart.departures.size == 1
+}
+
+test "a peer that obeys RTS finishes the chosen number of frames, counting one under way" {
+  frames = each(0, 1, 5)
+  bits_under_way = each(0, 1, 9)
+  Uart.peer_obeys_rts(frames)
+  Uart.peer_sends([u8(7); 10])
+  Uart.advance(100)
+  expect Uart.arrivals == []
+
+  Uart.write_rts(true)
+  Uart.advance(10 + bits_under_way)
+  for _ in 0..2 {
+    Uart.write_rts(false)
+    Uart.advance(100)
+  }
+
+  arrived = 1 + max(frames, min(bits_under_way, 1))
+  expect Uart.arrivals.size == arrived
+  Uart.write_rts(true)
+  Uart.advance(10)
+  expect Uart.arrivals.size == arrived + 1
+}
+
+test "a byte is starting only just before its first bit" {
+  for byte in "ab".bytes { Uart.write_data(byte) }
+  for byte in "ab".bytes {
+    expect Uart.starting_byte() == byte
+    Uart.advance(1)
+    expect Uart.starting_byte() is none
+    Uart.advance(9)
+  }
+}

@@ -1,5 +1,8 @@
 // The data sheet of the invented port. A board provides `Uart`, with one register access for each
 // operation. A frame is a start bit, eight data bits, a parity bit if there is one, and a stop bit.
+//
+// There are two wires for flow control. RTS tells the peer that it may send, and the peer's CTS
+// tells us the same. The port acts on neither by itself.
 
 pub module
 
@@ -40,6 +43,9 @@ pub port Uart {
 
   // Enables a set of the `on_` causes. The port interrupts for as long as one of them holds.
   write_interrupts(causes: u8)
+
+  // Sets the RTS wire, which starts off.
+  write_rts(is_on: Bool)
 }
 
 // There was a silence while the receive queue held something, and it hasn't been emptied since.
@@ -47,6 +53,9 @@ pub const status_silence: u16 = 1 << 5
 
 // A byte has left the send queue, and its stop bit hasn't finished.
 pub const status_shifting: u16 = 1 << 13
+
+// The CTS wire is on.
+pub const status_cts: u16 = 1 << 14
 
 pub const entry_parity_error: u16 = 1 << 8
 pub const entry_framing_error: u16 = 1 << 9
@@ -70,6 +79,9 @@ pub const on_send_room: u8 = 1 << 1
 
 // The send queue is empty, and `status_shifting` is clear.
 pub const on_send_done: u8 = 1 << 2
+
+// `status_cts` is set.
+pub const on_cts: u8 = 1 << 3
 
 pub fn received_count(status: u16) -> Int { status & 0x1f }
 

@@ -20,6 +20,7 @@ EagerPort is Uart {
   fn write_line(self, _divisor: Divisor, _parity: Parity) {}
   fn write_trigger(edit self, level: TriggerLevel) { @level = level }
   fn write_interrupts(self, _causes: u8) {}
+  fn write_rts(self, _is_on: Bool) {}
 }
 
 // Sends back every byte that arrives.
