@@ -1,4 +1,5 @@
-// Empties the port's receive queue into the inbox.
+// Empties the port's receive queue into the inbox, and with flow control, holds the peer off while
+// that's too full.
 //
 // The receiver never drops an entry. What doesn't fit in the inbox stays in the port, so the only
 // losses are the port's own overruns, which the port flags where they happen.
@@ -21,14 +22,18 @@ pub type Receiver<n> {
   // How many entries are left of a backlog that filled the port. An overrun that's flagged on one
   // of them may have happened while the interrupt was off.
   pub readonly excused: Backlog = 0,
+
+  // RTS goes off when this many of the inbox's places are taken. It's none without flow control.
+  pub readonly stop_mark: Size?,
+  pub readonly is_holding_peer_off: Bool = false,
 }
   claim if @is_paused { @inbox.room() == 0 }
 
-pub fn Receiver.open(highest_level: Level, backlog: Backlog) -> Receiver<n> {
+pub fn Receiver.open(highest_level: Level, stop_mark: Size?, backlog: Backlog) -> Receiver<n> {
   require n > 0
   claim result.inbox.unread() == [] and result.inbox.position == 0
 
-  receiver = Receiver { inbox: Inbox<n>.new(), tuner: Tuner.new(highest_level), backlog }
+  receiver = Receiver { inbox: Inbox<n>.new(), tuner: Tuner.new(highest_level), backlog, stop_mark }
   Uart.write_trigger(receiver.tuner.level)
   receiver
 }
@@ -43,6 +48,15 @@ pub fn Receiver.serve(edit self, status: u16) -> Backlog {
   require uart.received_count(status) <= uart.queue_size
   claim @inbox.unread() == (old @inbox).unread() + taken_from_port()
   claim @inbox.position == old @inbox.position
+
+  left_in_port = @take_batch(status)
+  if @should_hold_peer_off() { @set_rts(false) } else { @release_peer_if_clear(left_in_port) }
+
+  left_in_port
+}
+
+fn Receiver.take_batch(edit self, status: u16) -> Backlog {
+  require uart.received_count(status) <= uart.queue_size
 
   waiting = uart.received_count(status)
   is_due = waiting >= @tuner.level or (waiting > 0 and (status & uart.status_silence) != 0)
@@ -119,13 +133,39 @@ pub fn Receiver.restart_tuning(edit self, backlog: Backlog) {
 
 pub fn Receiver.read(edit self, edit buffer: [u8]) -> Received {
   received = @inbox.read(edit buffer)
-  if @is_paused and @inbox.room() > 0 {
+  ends_pause = @is_paused and @inbox.room() > 0
+  if not ends_pause and not @has_room_to_release_peer() { return received }
+
+  waiting = uart.received_count(Uart.read_status())
+  if ends_pause {
     @is_paused = false
-    @backlog = uart.received_count(Uart.read_status())
+    @backlog = waiting
   }
 
+  @release_peer_if_clear(waiting)
   received
 }
+
+pub fn Receiver.set_rts(edit self, is_on: Bool) {
+  Uart.write_rts(is_on)
+  @is_holding_peer_off = not is_on
+}
+
+fn Receiver.should_hold_peer_off(self) -> Bool {
+  @stop_mark is some(mark) and not @is_holding_peer_off and @places_taken() >= mark
+}
+
+fn Receiver.has_room_to_release_peer(self) -> Bool {
+  @is_holding_peer_off and @stop_mark is some(mark) and @places_taken() <= mark / 2
+}
+
+// Entries that are waiting in the port use up the room that's kept there for a late interrupt, so
+// the peer has to wait for the one that takes them. A silence will bring it, if nothing else does.
+fn Receiver.release_peer_if_clear(edit self, waiting: Backlog) {
+  if @has_room_to_release_peer() and waiting == 0 { @set_rts(true) }
+}
+
+fn Receiver.places_taken(self) -> Int { n - @inbox.room() }
 
 // The entries that this call has taken from the port.
 spec fn entries_taken() -> [u16] { Uart.read_data.calls.map(call => call.result else 0) }

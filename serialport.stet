@@ -33,12 +33,28 @@ pub data Settings {
   // The trigger level never goes above this. The delays that the driver sees fade, so if you know
   // how many bytes late an interrupt can be, choose 14 less that.
   highest_level: Level = tuner.max_level,
+
+  // Without it, the driver ignores CTS and never touches RTS.
+  flow_control: FlowControl? = none,
+}
+
+pub data FlowControl {
+  // The most frames that the peer may finish after RTS goes off, from 1 to one less than the
+  // receive buffer's size. The default suits a port like this one: a full queue, and one on the
+  // wire.
+  allowance: Int = uart.queue_size + 1,
 }
 
 pub data UnreachableSpeed { baud: u32 }
 
 UnreachableSpeed is Shown {
   fn text(self) -> Text { "no divisor gives {@baud} baud within tolerance" }
+}
+
+pub data InvalidAllowance { allowance: Int, largest: Int }
+
+InvalidAllowance is Shown {
+  fn text(self) -> Text { "an allowance of {@allowance} isn't from 1 to {@largest}" }
 }
 
 // A driver, with the sizes of its two buffers. It's unique, since a copy would repeat their bytes.
@@ -77,7 +93,7 @@ pub unique type Driver<receive_size, send_size> {
 // Takes over the port. Whatever it has already received will be delivered, and whatever it's still
 // sending, as a boot loader may have left it, is finished before the speed is set.
 pub fn Driver.open(settings: Settings, baud: u32) -> Driver<receive_size, send_size>
-    fails UnreachableSpeed uses Uart {
+    fails UnreachableSpeed | InvalidAllowance uses Uart {
   // One interrupt can move a whole hardware queue, so an empty buffer has to have room for that.
   require receive_size >= uart.queue_size, send_size >= uart.queue_size
   claim if succeeds {
@@ -86,7 +102,7 @@ pub fn Driver.open(settings: Settings, baud: u32) -> Driver<receive_size, send_s
 
   claim if succeeds { result.settings == settings }
   claim Uart.read_data never called and Uart.write_data never called
-  claim fails == not is_reachable(settings, baud)
+  claim succeeds == (is_reachable(settings, baud) and fits_allowance(settings, receive_size))
   claim if fails { wrote_no_settings() }
   claim if succeeds { is_best(settings, baud, result.requested_divisor()) }
   claim before Uart.write_line(chosen, _) { is_wire_idle() and is_best(settings, baud, chosen) }
@@ -102,10 +118,12 @@ pub fn Driver.open(settings: Settings, baud: u32) -> Driver<receive_size, send_s
   claim if succeeds { last_causes_written() == result.causes }
 
   chosen = divisor_for(settings, baud)
+  stop_mark = stop_mark_for(settings, receive_size)
   status = Uart.read_status()
+  waiting = uart.received_count(status)
   var driver = Driver {
     settings,
-    receiver: Receiver<receive_size>.open(settings.highest_level, uart.received_count(status)),
+    receiver: Receiver<receive_size>.open(settings.highest_level, stop_mark, waiting),
     sender: Sender<send_size>.new(settings.parity),
   }
 
@@ -113,6 +131,9 @@ pub fn Driver.open(settings: Settings, baud: u32) -> Driver<receive_size, send_s
   driver.sender.serve(status)
   driver.causes = driver.needed_causes()
   Uart.write_interrupts(driver.causes)
+
+  // This comes last, since the peer may start to send at once.
+  if stop_mark is not none { driver.receiver.set_rts(waiting == 0) }
   driver
 }
 
@@ -239,6 +260,9 @@ pub fn Driver.set_speed(edit self, baud: u32) fails UnreachableSpeed uses Uart {
 }
 
 pub fn Driver.is_changing_speed(self) -> Bool { @sender.next_divisor is not none }
+
+// The driver has turned RTS off, to make the peer wait.
+pub fn Driver.is_holding_peer_off(self) -> Bool { @receiver.is_holding_peer_off }
 
 // How many bytes `write` would accept now.
 pub fn Driver.send_room(self) -> Size {
@@ -389,6 +413,10 @@ spec fn is_reachable(settings: Settings, baud: u32) -> Bool {
   }
 }
 
+spec fn fits_allowance(settings: Settings, receive_size: Int) -> Bool {
+  if settings.flow_control is some(flow) { 1 <= flow.allowance <= receive_size - 1 } else { true }
+}
+
 spec fn is_best(settings: Settings, baud: u32, chosen: Divisor?) -> Bool {
   chosen is some(value)
     and divisor.matches(settings.clock_hz, baud, settings.tolerance, value)
@@ -398,6 +426,13 @@ spec fn is_best(settings: Settings, baud: u32, chosen: Divisor?) -> Bool {
 
 fn divisor_for(settings: Settings, baud: u32) -> Divisor {
   divisor.choose(settings.clock_hz, baud, settings.tolerance) else fail UnreachableSpeed { baud }
+}
+
+fn stop_mark_for(settings: Settings, receive_size: Size) -> Size? {
+  allowance = (try settings.flow_control).allowance
+  largest = receive_size - 1
+  if allowance < 1 or allowance > largest { fail InvalidAllowance { allowance, largest } }
+  receive_size - allowance
 }
 
 fn Driver.serve_sender(edit self, status: u16, backlog: Backlog) {

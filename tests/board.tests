@@ -1,10 +1,11 @@
 // A board for the tests: a driver, a simulated port, and a processor that may be slow to respond.
 
-import serialport { Driver, Event, Settings }
+import serialport { Driver, Event, FlowControl, Settings }
 import ../simulator { Simulator }
 import ../uart { Uart }
 
 pub const settings = Settings { clock_hz: 1_843_200 }
+pub const flow_settings = Settings { ..settings, flow_control: FlowControl {} }
 pub const buffer_size = 32
 
 // One byte or fault, and its position.
@@ -12,6 +13,7 @@ pub data Report { position: Int, event: Event }
 
 // Most tests use small buffers, which are easy to fill.
 pub type Board = SizedBoard<buffer_size>
+pub type LargeBoard = SizedBoard<256>
 
 pub type SizedBoard<n> {
   pub uart: Simulator,
@@ -91,6 +93,22 @@ pub fn SizedBoard.set_speed(edit self, baud: u32) {
   with Uart = edit @uart { @driver.set_speed(baud) }
 }
 
+// Runs for a time, with an application that reads everything after each interrupt.
+pub fn SizedBoard.keep_up(edit self, bits: Size) {
+  for _ in 0..bits {
+    @run(1)
+    while @read(n) {}
+  }
+}
+
+// Serves the next interrupt this many bits late.
+pub fn SizedBoard.serve_one_late(edit self, bits: Size) {
+  served = @interrupts
+  @latency = bits
+  while @interrupts == served { @keep_up(1) }
+  @latency = 0
+}
+
 // Runs with an application that keeps up, until all the traffic has been dealt with.
 pub fn SizedBoard.settle(edit self) {
   for _ in 0..1_000_000 {
@@ -131,6 +149,10 @@ pub fn SizedBoard.expected_reports(self) -> List<Report> {
   }
 
   reports
+}
+
+pub fn SizedBoard.entries_in_port(edit self) -> Int {
+  uart.received_count(with Uart = edit @uart { Uart.read_status() })
 }
 
 pub fn SizedBoard.bytes_read(self) -> List<u8> {

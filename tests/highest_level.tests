@@ -4,28 +4,10 @@ import random
 import serialport { Level, Settings }
 import ../simulator { Simulator }
 import ../uart
-import ./board { SizedBoard, counting, settings }
-
-type LargeBoard = SizedBoard<256>
+import ./board { LargeBoard, SizedBoard, counting, settings }
 
 fn capped_at(highest_level: Level) -> LargeBoard {
   LargeBoard.new(Settings { ..settings, highest_level })
-}
-
-// Runs for a time, with an application that reads everything after each interrupt.
-fn SizedBoard.keep_up(edit self, bits: Size) {
-  for _ in 0..bits {
-    @run(1)
-    while @read(n) {}
-  }
-}
-
-// Serves the next interrupt this many bits late.
-fn SizedBoard.serve_one_late(edit self, bits: Size) {
-  served = @interrupts
-  @latency = bits
-  while @interrupts == served { @keep_up(1) }
-  @latency = 0
 }
 
 test "a stream brings the level to the highest, and then takes an interrupt for each batch" {

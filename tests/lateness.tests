@@ -1,12 +1,8 @@
 // Compares the trigger level with how late each interrupt really was, which only the test knows.
 
 import random
-import ../uart { Uart }
+import ../uart
 import ./board { Board, SizedBoard, counting }
-
-fn SizedBoard.entries_in_port(edit self) -> Int {
-  uart.received_count(with Uart = edit @uart { Uart.read_status() })
-}
 
 // Lets a bit's time pass. If the port interrupts, this serves it late, and checks that the same
 // delay couldn't fill the queue at the new level.
