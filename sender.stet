@@ -6,16 +6,20 @@ import ./uart { Divisor, Parity, Uart }
 pub type Sender<n> {
   outbox: Ring<u8, n>,
   pub readonly parity: Parity,
+  pub readonly obeys_cts: Bool,
+
+  // CTS was off at the last try to give the port some of the outbox.
+  pub readonly is_waiting_for_cts: Bool = false,
 
   // The speed to change to, once all that was accepted before it has been sent.
   pub readonly next_divisor: Divisor? = none,
 }
 
-pub fn Sender.new(parity: Parity) -> Sender<n> {
+pub fn Sender.new(parity: Parity, obeys_cts: Bool) -> Sender<n> {
   require n > 0
   claim result.unsent() == []
 
-  Sender { outbox: Ring<u8, n>.new(0), parity }
+  Sender { outbox: Ring<u8, n>.new(0), parity, obeys_cts }
 }
 
 // There's none while a speed change is waiting, since new bytes would go out at the old speed.
@@ -25,6 +29,7 @@ pub fn Sender.room(self) -> Size {
 
 // The interrupts that the sender is waiting for.
 pub fn Sender.needed_causes(self) -> u8 {
+  if @is_waiting_for_cts { return uart.on_cts }
   if @outbox.size > 0 { return uart.on_send_room }
   if @next_divisor is none { 0 } else { uart.on_send_done }
 }
@@ -60,6 +65,9 @@ pub fn Sender.serve(edit self, status: u16) {
 fn Sender.refill(edit self, status: u16) {
   require uart.unsent_count(status) <= uart.queue_size
   claim given_to_port() + @unsent() == (old self).unsent()
+
+  @is_waiting_for_cts = @obeys_cts and (status & uart.status_cts) == 0
+  if @is_waiting_for_cts { return }
 
   count = min(@outbox.size, uart.queue_size - uart.unsent_count(status))
   for at in 0..count {

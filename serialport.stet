@@ -124,7 +124,7 @@ pub fn Driver.open(settings: Settings, baud: u32) -> Driver<receive_size, send_s
   var driver = Driver {
     settings,
     receiver: Receiver<receive_size>.open(settings.highest_level, stop_mark, waiting),
-    sender: Sender<send_size>.new(settings.parity),
+    sender: Sender<send_size>.new(settings.parity, obeys_cts: settings.flow_control is not none),
   }
 
   driver.sender.request_speed(chosen)
@@ -263,6 +263,9 @@ pub fn Driver.is_changing_speed(self) -> Bool { @sender.next_divisor is not none
 
 // The driver has turned RTS off, to make the peer wait.
 pub fn Driver.is_holding_peer_off(self) -> Bool { @receiver.is_holding_peer_off }
+
+// The driver has bytes to send, and found CTS off when it last tried to give them to the port.
+pub fn Driver.is_waiting_for_cts(self) -> Bool { @sender.is_waiting_for_cts }
 
 // How many bytes `write` would accept now.
 pub fn Driver.send_room(self) -> Size {
