@@ -2,8 +2,9 @@
 
 import random
 import serialport { Level, Settings }
-import ../simulator { Departure, Frame }
-import ./board { Board, settings }
+import ../simulator { Departure, Frame, Simulator }
+import ../uart { Uart }
+import ./board { Board, flow_settings, settings }
 
 table Speed | baud: u32 | divisor: u16 {
   slow      | 9600      | 12
@@ -15,6 +16,8 @@ type Step =
   | peer_sends(u8)
   | peer_sends_frame(Frame)
   | peer_pauses(u8)
+  | peer_sets_cts(Bool)
+  | peer_obeys_rts(u8)
   | run(u8)
   | set_latency(u8)
   | stall(u8, u8)
@@ -37,6 +40,8 @@ fn take_step(edit board: Board, edit promised: Promised, step: Step) {
     :peer_sends(count) => board.uart.peer_sends(promised.fresh_bytes(count % 64))
     :peer_sends_frame(frame) => board.uart.peer_sends_frame(frame)
     :peer_pauses(bits) => board.uart.peer_pauses(bits)
+    :peer_sets_cts(is_on) => board.uart.peer_sets_cts(is_on)
+    :peer_obeys_rts(frames) => board.uart.peer_obeys_rts(frames)
     :run(frames) => board.run(Int(frames) * 3)
     :set_latency(bits) => board.latency = bits
     :stall(accesses, bits) => {
@@ -59,12 +64,27 @@ fn take_step(edit board: Board, edit promised: Promised, step: Step) {
 }
 
 // Runs the steps, and compares what the application saw with what happened on the wires.
-fn checked_run(steps: [Step], highest_level: Level = 14) -> Board {
-  var board = Board.new(Settings { ..settings, highest_level }), promised = Promised {}
+fn checked_run(steps: [Step], highest_level: Level = 14, chosen: Settings = settings) -> Board {
+  // A driver without flow control leaves this on, so that a peer that obeys it can still send.
+  var port = Simulator.new()
+  with Uart = edit port { Uart.write_rts(true) }
+
+  var board = Board.with_port(port, Settings { ..chosen, highest_level }), promised = Promised {}
+  var sent_with_cts_on = 0
+  obeys_cts = chosen.flow_control is not none
   for step in steps {
     take_step(edit board, edit promised, step)
     expect board.uart.trigger_level == board.driver.trigger_level()
     expect board.uart.trigger_level <= highest_level
+    if board.uart.is_cts_on { sent_with_cts_on = board.uart.departures.size }
+    if obeys_cts { expect board.uart.departures.size - sent_with_cts_on <= 17 }
+  }
+
+  // Interrupts alone have to send what CTS was holding up.
+  if obeys_cts {
+    board.uart.peer_sets_cts(true)
+    board.run(2000)
+    expect board.uart.departures == promised.departures
   }
 
   board.settle()
@@ -83,6 +103,14 @@ test "so it does with any highest level, which is never passed" (
   highest_level: Level,
 ) {
   _ = checked_run(steps, highest_level)
+}
+
+test "so it does with flow control, whether or not the peer obeys RTS" (
+  steps: List<Step>,
+  frames_to_stop: u8?,
+) {
+  first: List<Step> = if frames_to_stop is some(frames) { [:peer_obeys_rts(frames)] } else { [] }
+  _ = checked_run(first + steps, chosen: flow_settings)
 }
 
 fn random_step(edit rng: random.Rng) -> Step {
@@ -106,6 +134,19 @@ test "the same holds in long runs, which have many losses" {
   var rng = random.new(each(0..20)), steps = List<Step>()
   for _ in 0..2000 { steps.push(random_step(edit rng)) }
   board = checked_run(steps, highest_level: each(Level(14), 4))
+  expect board.faults().count(report => report.event is :fault(:overrun)) >= 10
+  expect board.bytes_read().size >= 1000 and board.bytes_sent().size >= 500
+}
+
+test "and in long runs with flow control, where CTS comes and goes" {
+  var rng = random.new(each(0..20)), steps = List<Step>()
+  for _ in 0..2000 {
+    if rng.below(10) == 0 { steps.push(:peer_sets_cts(rng.below(2) == 0)) }
+    if rng.below(100) == 0 { steps.push(:peer_obeys_rts(u8(rng.below(60)))) }
+    steps.push(random_step(edit rng))
+  }
+
+  board = checked_run(steps, chosen: flow_settings)
   expect board.faults().count(report => report.event is :fault(:overrun)) >= 10
   expect board.bytes_read().size >= 1000 and board.bytes_sent().size >= 500
 }

@@ -1,0 +1,89 @@
+// Flow control's promises and a plain model of RTS, checked on the wires under drawn traffic.
+
+import random
+import serialport { FlowControl, Level, Settings }
+import ../uart { Parity }
+import ./board { SizedBoard, counting, settings }
+
+type RtsModel { stop_mark: Int, is_on: Bool = true }
+
+// Call this after each interrupt and each read.
+fn RtsModel.check<n>(edit self, edit board: SizedBoard<n>) {
+  in_port = board.entries_in_port()
+  taken = board.uart.arrivals.size - in_port - board.reports.size
+  if taken >= @stop_mark { @is_on = false }
+  if 2 * taken <= @stop_mark and in_port == 0 { @is_on = true }
+  expect board.uart.is_rts_on == @is_on and board.driver.is_holding_peer_off() == not @is_on
+}
+
+// Runs a peer that keeps within the allowance, and a reader that's often far behind.
+fn checked_run<n>(
+  seed: u64,
+  highest_level: Level,
+  parity: Parity,
+  bytes_late: Size,
+) -> SizedBoard<n> {
+  var rng = random.new(seed)
+  allowance = 1 + rng.below(n - 1)
+  flow_control = FlowControl { allowance }
+  var board = SizedBoard<n>.new(Settings { ..settings, parity, highest_level, flow_control })
+  var model = RtsModel { stop_mark: n - allowance }, frames = 0, read_period = 1
+  longest_delay = bytes_late * board.uart.frame_bits()
+  board.uart.peer_obeys_rts(allowance)
+  for _ in 0..80 {
+    match rng.below(14) {
+      0..=2 => for byte in counting(rng.below(150)) {
+        board.uart.peer_sends_frame(if byte == 20 { :line_break } else { :byte(byte) })
+        frames += 1
+      }
+      3 => board.uart.peer_pauses(rng.below(120))
+      4 => _ = board.write(counting(rng.below(40)))
+      5 => board.uart.peer_sets_cts(not board.uart.is_cts_on)
+      6 => if rng.below(4) == 0 { board.set_speed(115_200) }
+      7 => board.latency = longest_delay
+      8 => board.latency = rng.below(longest_delay + 1)
+      9 => board.latency = 0
+      10 => board.uart.peer_obeys_rts(allowance)
+      11 => board.uart.peer_obeys_rts(rng.below(allowance + 1))
+      else => read_period = 1 + rng.below(600)
+    }
+
+    for _ in 0..rng.below(400) {
+      interrupts = board.interrupts
+      board.run(1)
+      if board.interrupts > interrupts { model.check(edit board) }
+      if rng.below(read_period) == 0 {
+        _ = board.read(rng.below(n + 1))
+        model.check(edit board)
+      }
+
+      expect board.uart.is_rts_on == model.is_on
+    }
+  }
+
+  board.uart.peer_sets_cts(true)
+  board.settle()
+  expect board.uart.arrivals.size == frames and board.uart.is_rts_on
+  expect board.uart.arrivals.all(arrival => not arrival.was_lost)
+  expect board.reports == board.expected_reports()
+  board
+}
+
+test "however slowly the caller reads, a peer that keeps within the allowance loses nothing" (
+  seed: u64,
+  highest_level: Level,
+  parity: Parity,
+) {
+  _ = checked_run<16>(seed, highest_level, parity, bytes_late: 14 - highest_level)
+  _ = checked_run<32>(seed, highest_level, parity, bytes_late: 14 - highest_level)
+}
+
+test "holding the peer off never makes an interrupt seem later than it was" (seed: u64) {
+  bytes_late = each(0, 1, 2)
+  var board = checked_run<32>(seed, 14, :no_parity, bytes_late)
+
+  // This stream is too short for a remembered delay to fade.
+  board.latency = 0
+  board.receive_burst(counting(200))
+  expect board.uart.trigger_level >= 14 - bytes_late
+}
