@@ -52,7 +52,7 @@ test "whenever CTS goes off, no more than 17 bytes finish" {
 
 test "CTS that goes off again before its interrupt is served sends nothing" {
   var board = LargeBoard.new(flow_settings)
-  board.write_all("abc")
+  expect board.write("abc") == 3
   board.uart.peer_sets_cts(true)
   expect board.uart.is_interrupting()
   board.uart.peer_sets_cts(false)
