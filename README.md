@@ -90,6 +90,8 @@ Sent O at 115200 baud
 Sent K at 115200 baud
 Sent H at 9600 baud
 Sent i at 9600 baud
+An upload without flow control: 61846 of 65536 bytes, 15 overruns
+An upload with flow control: 65536 of 65536 bytes, 0 overruns
 ```
 
 With the default settings, a stream that's served on time costs one interrupt and 15 register reads for every 14 bytes. The driver's own work to receive a byte and send it back took about 3 ns on an x86-64 server, over 1 GiB. To time it, run `stet build bench/main.stet -o tmp/bench && tmp/bench`.

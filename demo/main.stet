@@ -1,7 +1,7 @@
 // Firmware on a simulated board. It's sent several kinds of traffic, and prints how the driver
 // copes with each.
 
-import serialport { Driver, Fault, Settings }
+import serialport { Driver, Fault, FlowControl, Settings }
 import ../simulator { Simulator }
 import ../uart { Uart }
 
@@ -13,6 +13,12 @@ type Board {
   interrupts: Int = 0,
   received: List<u8> = [],
   faults: List<Fault> = [],
+}
+
+fn Board.open(settings: Settings) -> Board {
+  var simulator = Simulator.new()
+  driver = with Uart = edit simulator { Driver<256, 256>.open(settings, 115_200) }
+  Board { uart: simulator, driver }
 }
 
 // Plays the processor until the traffic ends, serving each interrupt `latency` bits late.
@@ -107,16 +113,42 @@ fn Board.show_speed_change(edit self) {
   }
 }
 
+const firmware_size = 64 * 1024
+const sector_size = 4 * 1024
+const erase_bits = 115_200 * 45 / 1000
+
+// After each sector, the application spends 45 ms erasing flash, and reads nothing.
+fn show_upload(title: Str, flow_control: FlowControl?) {
+  var board = Board.open(Settings { clock_hz, flow_control })
+  if flow_control is not none { board.uart.peer_obeys_rts(after_frames: 17) }
+  board.uart.peer_sends(List.filled_by(firmware_size, at => u8.wrap(at)))
+
+  var sectors = 0, busy_bits = 0
+  while not board.uart.is_quiet() or busy_bits > 0 {
+    board.uart.advance(1)
+    if board.uart.is_interrupting() {
+      with Uart = edit board.uart { board.driver.on_interrupt() }
+    }
+
+    if busy_bits > 0 { busy_bits -= 1 }
+    if busy_bits == 0 { board.read_everything() }
+    if board.received.size / sector_size > sectors {
+      sectors += 1
+      busy_bits = erase_bits
+    }
+  }
+
+  overruns = board.faults.size.with_noun("overrun", "overruns")
+  Console.print("{title}: {board.received.size} of {firmware_size} bytes, {overruns}")
+}
+
 const clock_hz = 1_843_200
 
 fn main() {
-  var simulator = Simulator.new()
-  driver = with Uart = edit simulator {
-    Driver<256, 256>.open(Settings { clock_hz, parity: :even }, 115_200)
-  }
-
-  var board = Board { uart: simulator, driver }
+  var board = Board.open(Settings { clock_hz, parity: :even })
   board.show_line_errors()
   board.show_tuning()
   board.show_speed_change()
+  show_upload("An upload without flow control", none)
+  show_upload("An upload with flow control", FlowControl {})
 }

@@ -18,5 +18,7 @@ test "the demo prints what the README shows" {
     Sent K at 115200 baud
     Sent H at 9600 baud
     Sent i at 9600 baud
+    An upload without flow control: 61846 of 65536 bytes, 15 overruns
+    An upload with flow control: 65536 of 65536 bytes, 0 overruns
     """
 }
