@@ -28,6 +28,7 @@ pub type Receiver<n> {
   pub readonly is_holding_peer_off: Bool = false,
 }
   claim if @is_paused { @inbox.room() == 0 }
+  claim if @is_holding_peer_off { @stop_mark is not none }
 
 pub fn Receiver.open(highest_level: Level, stop_mark: Size?, backlog: Backlog) -> Receiver<n> {
   require n > 0
@@ -147,6 +148,8 @@ pub fn Receiver.read(edit self, edit buffer: [u8]) -> Received {
 }
 
 pub fn Receiver.set_rts(edit self, is_on: Bool) {
+  require @stop_mark is not none
+
   Uart.write_rts(is_on)
   @is_holding_peer_off = not is_on
 }
@@ -166,6 +169,16 @@ fn Receiver.release_peer_if_clear(edit self, waiting: Backlog) {
 }
 
 fn Receiver.places_taken(self) -> Int { n - @inbox.room() }
+
+// Nothing differs, unless it's RTS.
+pub spec fn Receiver.is_same_but_for_rts(self, other: Receiver<n>) -> Bool {
+  identical(@inbox, other.inbox)
+    and identical(@tuner, other.tuner)
+    and @is_paused == other.is_paused
+    and @backlog == other.backlog
+    and @excused == other.excused
+    and @stop_mark == other.stop_mark
+}
 
 // The entries that this call has taken from the port.
 spec fn entries_taken() -> [u16] { Uart.read_data.calls.map(call => call.result else 0) }

@@ -14,6 +14,7 @@ pub type Sender<n> {
   // The speed to change to, once all that was accepted before it has been sent.
   pub readonly next_divisor: Divisor? = none,
 }
+  claim if @is_waiting_for_cts { @obeys_cts and @outbox.size > 0 }
 
 pub fn Sender.new(parity: Parity, obeys_cts: Bool) -> Sender<n> {
   require n > 0
@@ -50,8 +51,9 @@ pub fn Sender.write(edit self, bytes: [u8]) -> Size {
   count
 }
 
-// `status` may be out of date, as long as nothing has been sent since it was read.
-pub fn Sender.serve(edit self, status: u16) {
+// `status` may be out of date, as long as nothing has been sent since it was read. This is inline
+// because a call here slows the benchmark by a tenth.
+pub inline fn Sender.serve(edit self, status: u16) {
   require uart.unsent_count(status) <= uart.queue_size
 
   if @outbox.size > 0 {
@@ -63,7 +65,7 @@ pub fn Sender.serve(edit self, status: u16) {
 }
 
 fn Sender.refill(edit self, status: u16) {
-  require uart.unsent_count(status) <= uart.queue_size
+  require uart.unsent_count(status) <= uart.queue_size, @outbox.size > 0
   claim given_to_port() + @unsent() == (old self).unsent()
 
   @is_waiting_for_cts = @obeys_cts and (status & uart.status_cts) == 0

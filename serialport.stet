@@ -70,6 +70,12 @@ pub unique type Driver<receive_size, send_size> {
   causes: u8 = 0,
 }
   claim @sender.parity == @settings.parity
+  claim @sender.obeys_cts == (@settings.flow_control is not none)
+  claim if @settings.flow_control is some(flow) {
+    @receiver.stop_mark is some(mark) and mark == receive_size - flow.allowance and mark > 0
+  } else {
+    @receiver.stop_mark is none
+  }
   claim @receiver.tuner.highest_level == @settings.highest_level
   claim @trigger_level() <= @settings.highest_level
   claim every pub method { @settings == old @settings }
@@ -158,7 +164,12 @@ pub fn Driver.on_interrupt(edit self) uses Uart {
   claim Uart.read_status.calls.size == 1
   claim every Uart.read_status returned found {
     Uart.read_data.calls.size == min((old self).entries_due(found), (old self).receive_room())
-      and given_to_port().size == min((old self).unsent().size, 16 - ((found >> 8) & 0x1f))
+      and given_to_port().size
+        == if @may_send(found) {
+          min((old self).unsent().size, 16 - ((found >> 8) & 0x1f))
+        } else {
+          0
+        }
   }
 
   // A late interrupt lowers the trigger level, even if the buffer has no room for what it finds.
@@ -329,7 +340,7 @@ spec fn Driver.is_tuned(self, before: Driver<receive_size, send_size>, status: u
           or tuner.level == min(before.trigger_level() + 1, tuner.ceiling())
       }
   } else {
-    identical(@receiver, before.receiver)
+    @receiver.is_same_but_for_rts(before.receiver)
   }
 }
 
@@ -346,19 +357,31 @@ spec fn Driver.has_counted_backlog(self) -> Bool {
     and @receiver.backlog == (status & 0x1f) - Uart.read_data.calls.size
 }
 
-// The interrupts that are enabled: bit 0 to receive, bit 1 for room to send, and bit 2 for an idle
-// wire.
+// The interrupts that are enabled: bit 0 to receive, bit 1 for room to send, bit 2 for an idle
+// wire, and bit 3 for CTS.
 spec fn Driver.has_right_causes(self) -> Bool {
   receiving = if @receiver.is_paused { 0 } else { 1 }
-  sending = if @unsent() != [] { 2 } else if @is_changing_speed() { 4 } else { 0 }
+  sending = if @is_waiting_for_cts() {
+    8
+  } else if @unsent() != [] {
+    2
+  } else if @is_changing_speed() {
+    4
+  } else {
+    0
+  }
+
   @causes == receiving + sending
 }
 
 // For whatever the driver could take, has to send or has to change, an interrupt is enabled.
 spec fn Driver.leaves_nothing_waiting(self) -> Bool {
   (@receive_room() == 0 or (@causes & 1) != 0)
-    and (@unsent() == [] or (@causes & 2) != 0)
-    and (not @is_changing_speed() or (@causes & 6) != 0)
+    and if @is_waiting_for_cts() {
+      (@causes & 8) != 0
+    } else {
+      (@unsent() == [] or (@causes & 2) != 0) and (not @is_changing_speed() or (@causes & 6) != 0)
+    }
 }
 
 // By the data sheet, a port that had this status would interrupt after what this call has done,
@@ -369,6 +392,12 @@ spec fn Driver.is_still_interrupted(self, status: u16) -> Bool {
   ((@causes & 1) != 0 and (waiting >= @trigger_level() or (waiting > 0 and (status & 0x20) != 0)))
     or ((@causes & 2) != 0 and queued <= 4)
     or ((@causes & 4) != 0 and queued == 0 and (status & 0x2000) == 0)
+    or ((@causes & 8) != 0 and (status & 0x4000) != 0)
+}
+
+// CTS (bit 14) is on, or there's no flow control.
+spec fn Driver.may_send(self, status: u16) -> Bool {
+  @settings.flow_control is none or (status & 0x4000) != 0
 }
 
 // The bytes that the port last said were queued (bits 8 to 12), and those that it has been given,
