@@ -51,7 +51,12 @@ pub fn Receiver.serve(edit self, status: u16) -> Backlog {
   claim @inbox.position == old @inbox.position
 
   left_in_port = @take_batch(status)
-  if @should_hold_peer_off() { @set_rts(false) } else { @release_peer_if_clear(left_in_port) }
+  mark = @stop_mark else return left_in_port
+  if @is_holding_peer_off {
+    @release_peer_if_clear(left_in_port)
+  } else if @places_taken() >= mark {
+    @set_rts(false)
+  }
 
   left_in_port
 }
@@ -152,10 +157,6 @@ pub fn Receiver.set_rts(edit self, is_on: Bool) {
 
   Uart.write_rts(is_on)
   @is_holding_peer_off = not is_on
-}
-
-fn Receiver.should_hold_peer_off(self) -> Bool {
-  @stop_mark is some(mark) and not @is_holding_peer_off and @places_taken() >= mark
 }
 
 fn Receiver.has_room_to_release_peer(self) -> Bool {

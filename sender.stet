@@ -30,8 +30,10 @@ pub fn Sender.room(self) -> Size {
 
 // The interrupts that the sender is waiting for.
 pub fn Sender.needed_causes(self) -> u8 {
-  if @is_waiting_for_cts { return uart.on_cts }
-  if @outbox.size > 0 { return uart.on_send_room }
+  if @outbox.size > 0 {
+    return if @is_waiting_for_cts { uart.on_cts } else { uart.on_send_room }
+  }
+
   if @next_divisor is none { 0 } else { uart.on_send_done }
 }
 
