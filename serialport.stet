@@ -95,6 +95,22 @@ pub unique type Driver<receive_size, send_size> {
   claim every pub method {
     before Uart.write_data(_) { has_send_room() }
   }
+  claim every pub method {
+    before Uart.write_data(_) {
+      last Uart.read_status returned found and (old self).may_send(found)
+    }
+  }
+  claim every pub method {
+    @is_holding_peer_off() != (last_rts_written() else (not (old self).is_holding_peer_off()))
+  }
+  claim every pub method {
+    before Uart.write_rts(_) {
+      old @settings.flow_control is not none and not Uart.write_rts called
+    }
+  }
+  claim every pub method {
+    if (old self).has_room_for_allowance() { @has_room_for_allowance() }
+  }
 
 // Takes over the port. Whatever it has already received will be delivered, and whatever it's still
 // sending, as a boot loader may have left it, is finished before the speed is set.
@@ -122,6 +138,15 @@ pub fn Driver.open(settings: Settings, baud: u32) -> Driver<receive_size, send_s
   }
 
   claim if succeeds { last_causes_written() == result.causes }
+  claim if fails { Uart.read_status never called }
+  claim if succeeds and settings.flow_control is not none {
+    last Uart.read_status returned found
+      and result.is_holding_peer_off() == ((found & 0x1f) > 0)
+      and last_rts_written() == not result.is_holding_peer_off()
+      and result.has_room_for_allowance()
+  } else {
+    Uart.write_rts never called
+  }
 
   chosen = divisor_for(settings, baud)
   stop_mark = stop_mark_for(settings, receive_size)
@@ -197,6 +222,17 @@ pub fn Driver.on_interrupt(edit self) uses Uart {
     every Uart.read_status returned found { not @is_still_interrupted(found) }
   }
 
+  claim every Uart.read_status returned found {
+    @is_holding_peer_off()
+      == if (old self).is_holding_peer_off() {
+        not @is_down_to_half_mark() or (found & 0x1f) > Uart.read_data.calls.size
+      } else {
+        @is_at_stop_mark()
+      }
+  }
+
+  claim every Uart.read_status returned found { @waits_if_cts_is_off(found) }
+
   status = Uart.read_status()
   left_in_port = @receiver.serve(status)
   @serve_sender(status, left_in_port)
@@ -224,6 +260,23 @@ pub fn Driver.read(edit self, edit buffer: [u8]) -> Received uses Uart {
     @has_counted_backlog()
   }
 
+  // It only looks at the port to end a pause, or to let the peer send.
+  claim Uart.read_status.calls.size <= 1
+  claim if @receiver.is_paused == old @receiver.is_paused and not (old self).is_holding_peer_off() {
+    Uart.read_status never called
+  }
+
+  // Once there's room, the peer only has to wait for entries that this call saw in the port.
+  claim if (old self).is_holding_peer_off() and @is_down_to_half_mark() {
+    last Uart.read_status returned found and @is_holding_peer_off() == ((found & 0x1f) > 0)
+  } else {
+    Uart.write_rts never called
+  }
+
+  claim if @is_holding_peer_off() and @unread() == [] {
+    last Uart.read_status returned found and (found & 0x1f) > 0 and (@causes & 1) != 0
+  }
+
   received = @receiver.read(edit buffer)
   @update_causes()
   received
@@ -237,6 +290,11 @@ pub fn Driver.write(edit self, bytes: [u8]) -> Size uses Uart {
   claim given_to_port() + @unsent() == (old self).unsent() + bytes[..result]
   claim Uart.read_data never called and identical(@receiver, old @receiver)
   claim @sender.next_divisor == old @sender.next_divisor
+  claim Uart.write_rts never called
+  claim every Uart.read_status returned found { @waits_if_cts_is_off(found) }
+  claim if Uart.read_status never called {
+    @is_waiting_for_cts() == (old self).is_waiting_for_cts()
+  }
 
   count = @sender.write(bytes)
   @update_causes()
@@ -263,6 +321,9 @@ pub fn Driver.set_speed(edit self, baud: u32) fails UnreachableSpeed uses Uart {
   } else {
     identical(@receiver, old @receiver)
   }
+
+  claim Uart.write_rts never called
+  claim every Uart.read_status returned found { @waits_if_cts_is_off(found) }
 
   @sender.request_speed(divisor_for(@settings, baud))
   status = Uart.read_status()
@@ -400,6 +461,26 @@ spec fn Driver.may_send(self, status: u16) -> Bool {
   @settings.flow_control is none or (status & 0x4000) != 0
 }
 
+spec fn Driver.waits_if_cts_is_off(self, status: u16) -> Bool {
+  @is_waiting_for_cts() == (@unsent() != [] and not @may_send(status))
+}
+
+spec fn Driver.is_at_stop_mark(self) -> Bool {
+  @settings.flow_control is some(flow) and @places_taken() >= receive_size - flow.allowance
+}
+
+spec fn Driver.is_down_to_half_mark(self) -> Bool {
+  @settings.flow_control is some(flow) and 2 * @places_taken() <= receive_size - flow.allowance
+}
+
+spec fn Driver.places_taken(self) -> Int { receive_size - @receive_room() }
+
+// The peer is never told that it may send unless the buffer could take more than its allowance.
+spec fn Driver.has_room_for_allowance(self) -> Bool {
+  flow = @settings.flow_control else return true
+  @is_holding_peer_off() or @receive_room() > flow.allowance
+}
+
 // The bytes that the port last said were queued (bits 8 to 12), and those that it has been given,
 // leave a place free.
 spec fn has_send_room() -> Bool {
@@ -438,6 +519,8 @@ spec fn last_trigger_written() -> Int? {
 spec fn last_causes_written() -> u8? {
   Uart.write_interrupts.calls.last().map(call => call.args.causes)
 }
+
+spec fn last_rts_written() -> Bool? { Uart.write_rts.calls.last().map(call => call.args.is_on) }
 
 spec fn is_reachable(settings: Settings, baud: u32) -> Bool {
   any candidate in 1..=65_535 {
