@@ -1,10 +1,12 @@
 # serialport
-An interrupt-driven driver for a serial port with sixteen-byte hardware queues, as a Stet package. It tunes the receive trigger level to the traffic, lowers it when interrupts are served late, and tells you exactly where each line error and each loss happened. It never allocates and never waits.
+An interrupt-driven driver for a serial port with sixteen-byte hardware queues, as a Stet package. It tunes the receive trigger level to the traffic, lowers it when interrupts are served late, and tells you exactly where each line error and each loss happened. With flow control, a busy reader loses nothing. It never allocates and never waits.
 
 The port is invented. uart.stet is its data sheet, and simulator.stet lets you run firmware with no board.
 
 ## Using it
-Add the package with `stet add PATH acme/serialport`. On a board, provide the port `Uart`, whose six operations are one register access each. This example uses the simulator, and prints `received hi` and then `parity_error(63) at 2`.
+Add the package with `stet add PATH acme/serialport`. On a board, provide the port `Uart`, whose seven operations are one register access each. For flow control, `write_rts` has to set the RTS wire, which starts off, bit 14 of the status has to show CTS, and bit 3 of the interrupt register has to enable an interrupt for as long as CTS is on. A board that doesn't use flow control needs only an empty `write_rts`.
+
+This example uses the simulator, and prints `received hi` and then `parity_error(63) at 2`.
 
 ```stet
 import acme/serialport { Driver, Settings }
@@ -39,16 +41,18 @@ fn main() {
 
 | Call | What it does |
 |-|-|
-| `Driver<receive_size, send_size>.open(settings, baud)` | Takes over the port, with buffers of those sizes (16 or more). The settings are `clock_hz`, `parity` (none by default), `tolerance`, in hundredths of a percent (200 by default), and `highest_level`, which caps the trigger level (from 1 to 14, and 14 by default). |
+| `Driver<receive_size, send_size>.open(settings, baud)` | Takes over the port, with buffers of those sizes (16 or more). The settings are `clock_hz`, `parity` (none by default), `tolerance`, in hundredths of a percent (200 by default), `highest_level`, which caps the trigger level (from 1 to 14, and 14 by default), and `flow_control` (none by default). |
 | `on_interrupt()` | Serves the port. Call it from the interrupt handler. |
 | `read(edit buffer)` | Returns what comes next: a run of intact `:bytes`, one `:fault`, or `:nothing`. With an empty buffer it returns `:bytes(0)` for as long as an intact byte is next, so don't loop on one. |
 | `write(bytes)` | Accepts as many bytes as fit, and returns how many. |
 | `set_speed(baud)` | Changes speed once the bytes already accepted have left the wire. Until then `write` accepts none. Like `open`, it fails with `UnreachableSpeed` if no divisor is within tolerance. |
 | `position()`, `send_room()`, `is_changing_speed()`, `trigger_level()` | Report the driver's state. |
+| `is_holding_peer_off()` | Says whether the driver has RTS off, to make the peer wait. |
+| `is_waiting_for_cts()` | Says whether it has stopped sending for want of CTS: it holds bytes, and CTS was off when it last tried to give them to the port. |
 
 **Calls mustn't overlap.** Mask the port's interrupt in the processor around the calls that you make outside its handler.
 
-A fault is a `:parity_error(byte)`, a `:framing_error(byte)`, a `:line_break` or an `:overrun`. Its position is the number of bytes, intact or spoiled, that were received before it. If you stop reading, the driver's buffer fills and then the port's, and only then is there an overrun.
+A fault is a `:parity_error(byte)`, a `:framing_error(byte)`, a `:line_break` or an `:overrun`. Its position is the number of bytes, intact or spoiled, that were received before it. If you stop reading, the driver's buffer fills and then the port's, and only then is there an overrun. Flow control stops the peer before that.
 
 ## Allowing for a delay that you know of
 The driver has no clock, so it counts a delay in the bytes that arrive during it. A delay goes unseen if no bytes arrive in it, if the first byte after a silence doesn't fit in the buffer, or if it falls inside the handler and loses nothing. One that's seen fades, so a long delay that's rare can lose bytes every time.
@@ -72,6 +76,25 @@ If you keep up with reading, no delay up to that long then loses anything, howev
 
 - Bytes that the port gathered before `open` take up the room that's left for a delay. If the peer may already be sending, call `on_interrupt` straight after `open`.
 - The setting's type is `Level`. The compiler refuses a number outside 1 to 14, and one that's only known at run time panics as you build the `Settings`, before the port is touched. To check it first, use `Level.of(n)`, which returns none for those.
+
+## Flow control
+Import `FlowControl` along with `Settings`, and choose it on opening:
+
+```stet
+Driver<256, 256>.open(Settings { clock_hz: 1_843_200, flow_control: FlowControl {} }, 115_200)
+```
+
+You then lose nothing however slowly you read, if the peer keeps within your allowance and no interrupt is more bytes late than 14 less `highest_level`. That doesn't cover what the port gathered before `open`. Without flow control, the driver ignores CTS and never touches RTS.
+
+**Choosing the allowance.** It's the most frames that the peer may finish after RTS goes off. Add up the frame that it has under way, those in any queue that it can't call back, and those that it starts before it notices. The default of 17 suits a peer like this driver, with sixteen queued and one on the wire. For one with a 64-byte queue, write `FlowControl { allowance: 65 }`. If in doubt, go higher, which only stops the peer sooner. It has to be from 1 to one less than the receive buffer's size, or `open` fails with `InvalidAllowance` before it touches the port. So a buffer of 16 or 17 is too small for the default.
+
+**Flow control doesn't make up for late interrupts.** It's the handler that turns RTS off, so the port can still overrun while an interrupt waits. Work out `highest_level` as above, counting the time until the handler has also set RTS.
+
+**Receiving.** The stop mark is the buffer's size less the allowance. RTS goes off in the first interrupt that leaves at least that many places taken. It comes on in the first read or interrupt that leaves at most half that many, and nothing that it saw waiting in the port. `open` turns it on if the port holds nothing received, and otherwise off. A peer that ignores RTS has each loss marked, as usual.
+
+**Sending.** The driver only gives the port bytes in a call that has seen CTS on. Those already in the port still leave, so up to 17 finish after it goes off. `write` still accepts all that fits, and sending resumes by interrupt. A speed change waits for the bytes that CTS is holding up, however long that takes.
+
+In the simulator, `peer_sets_cts(is_on)` sets CTS, which starts off, and `peer_obeys_rts(after_frames)` has the peer stop for RTS.
 
 ## The demo
 `stet run demo/main.stet` sends a simulated board several kinds of traffic:
@@ -106,7 +129,15 @@ These hold whatever the port's registers say, for buffer sizes of `<16, 16>`, `<
 
 **Sending**
 - Every byte that `write` accepts is either still held or has been given to the port, once and in order. `write` accepts all that fits, and nothing while a speed change is waiting.
-- An interrupt gives the port as many bytes as its queue has room for, and no call gives it more. While the driver holds bytes, the interrupt for room in that queue is on.
+- An interrupt gives the port as many bytes as its queue has room for, unless it has to wait for CTS, and no call gives it more. While the driver holds bytes, the interrupt for room in that queue is on, or the one for CTS if it's waiting for that.
+
+**Flow control**
+- At a reachable speed, `open` fails exactly when the allowance is out of range, and then doesn't touch the port.
+- `open`, `on_interrupt` and `read` turn RTS on and off exactly as described above, and no other call sets it. `is_holding_peer_off()` is true exactly when the driver last set it off.
+- After any call that leaves RTS on, the buffer has more free places than the allowance.
+- A `read` that empties the buffer leaves RTS on, unless it saw entries in the port, and then the receive interrupt is on.
+- The port is only given a byte if the same call's latest look at it showed CTS on. The driver waits for CTS exactly when its last try to send found it off, with bytes to send.
+- Without flow control, RTS is never set, and CTS never holds up a byte.
 
 **The speed**
 - A speed is refused exactly when no divisor matches it within the tolerance that was given to `open`. A refusal leaves the driver, and the port's speed, trigger level and interrupts, as they were. Otherwise the closest divisor, or the faster of two, is the one that's set or waiting to be. It's set with the parity that was given to `open`.
@@ -134,8 +165,10 @@ The tests run the driver on the simulator, with generated traffic, late interrup
 - An overrun's mark is where bytes were really lost. With prompt interrupts, a byte is lost only when both the driver's buffer and the port's are full.
 - The delay that's seen matches the real one, where bytes arrive to show it.
 - A caller that keeps up loses nothing if no interrupt is more bytes late than 14 less `highest_level`.
+- With flow control, nor does one that reads slowly, if the peer keeps within the allowance. No more than 17 bytes finish while CTS stays off, and the line never sticks in either direction.
+- Time for which the peer is held off isn't taken for a delay.
 - The trigger level settles on the length of bursts, and a stream takes one interrupt for every `highest_level` bytes.
-- The defaults are a tolerance of 2%, no parity and a highest level of 14.
+- The defaults are a tolerance of 2%, no parity, a highest level of 14, no flow control and an allowance of 17.
 
 ## What's checked at run time
 The driver's indexes and arithmetic are proved not to panic, short of receiving 2^63 bytes. It checks at run time that both buffer sizes are at least 16, and that the status register never counts more than sixteen bytes in a queue. It panics otherwise.
