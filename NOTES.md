@@ -8,7 +8,7 @@ None.
 2. Every parity error, framing error, line break and loss is reported where it happened, and a spoiled byte is never passed off as a good one.
 3. A speed is refused exactly when no divisor matches it within tolerance. Otherwise I get the closest one.
 4. The speed never changes while a byte is still leaving the wire.
-5. Every byte that the driver accepts from me is sent once, in order, at the speed that I had asked for when I wrote it.
+5. Every byte that the driver accepts from me is sent once, in order, at the speed that I had asked for when I wrote it. One that I cancel no longer counts as accepted.
 6. After a late interrupt, the trigger level leaves room for that delay to happen again, until it has faded.
 7. I'm not interrupted for every byte of a stream that I keep up with, unless I chose a highest level of 1, and the last bytes of a message are never left stuck in the port.
 8. The driver never leaves bytes to be lost in the port while its buffer has room for them.
@@ -19,6 +19,8 @@ None.
 13. With flow control, I lose nothing however slowly I read, if the peer keeps within my allowance and no interrupt is more bytes late than 14 less my highest level.
 14. With flow control, no more than 17 of my bytes finish while CTS stays off.
 15. Flow control never leaves the line stuck. If I keep reading, the peer may send again, and whenever CTS is on, my waiting bytes go out with no further call from me.
+16. A byte that I cancelled is never sent.
+17. Cancelling's count is exact: that many of the last bytes accepted are dropped, and all the others leave.
 
 ## Other rules
 - Rules 12 and 13 don't cover what the port gathered before `open`, which takes up the room that's left for a delay. Any loss is marked, and calling `on_interrupt` straight after `open` frees that room.
@@ -48,3 +50,5 @@ None.
 - With flow control, the port is only given bytes in a call that has seen CTS on. `write` still accepts all that fits, and waiting for CTS causes no interrupts until it's on.
 - The driver says that it has stopped for want of CTS if it holds bytes to send, and CTS was off when it last tried to give them to the port.
 - Neither direction holds up the other.
+- Cancelling drops every byte that the port hasn't been given, whichever `write` it came from. Their places are free at once, they cause no more interrupts, and the driver no longer waits for CTS.
+- Cancelling doesn't call off a speed change that's waiting, and makes it at once if the wire is idle. Otherwise `write` still accepts nothing until the bytes in the port have left and the change is made, because of rules 4 and 5.
