@@ -53,6 +53,14 @@ pub fn Sender.write(edit self, bytes: [u8]) -> Size {
   count
 }
 
+// Empties the outbox, and returns how many bytes it held.
+pub fn Sender.cancel(edit self) -> Size {
+  count = @outbox.size
+  @is_waiting_for_cts = false
+  @outbox.discard(count)
+  count
+}
+
 // `status` may be out of date, as long as nothing has been sent since it was read. This is inline
 // because a call here slows the benchmark by a tenth.
 pub inline fn Sender.serve(edit self, status: u16) {

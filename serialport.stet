@@ -301,6 +301,14 @@ pub fn Driver.write(edit self, bytes: [u8]) -> Size uses Uart {
   count
 }
 
+// Throws away the bytes that have been accepted and not yet given to the port, and returns how many
+// that was. Those in the port can't be called back, so up to 17 may still finish.
+pub fn Driver.cancel_sending(edit self) -> Size uses Uart {
+  count = @sender.cancel()
+  @update_causes()
+  count
+}
+
 // Changes to the closest speed that the clock allows. Bytes that have already been accepted are
 // sent at the old speed first, and `write` accepts no more until they have been. If an earlier
 // change is still waiting, this one replaces it.

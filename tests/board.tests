@@ -89,6 +89,10 @@ pub fn SizedBoard.write_all(edit self, bytes: [u8]) {
   }
 }
 
+pub fn SizedBoard.cancel_sending(edit self) -> Size {
+  with Uart = edit @uart { @driver.cancel_sending() }
+}
+
 pub fn SizedBoard.set_speed(edit self, baud: u32) {
   with Uart = edit @uart { @driver.set_speed(baud) }
 }
