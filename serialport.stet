@@ -13,7 +13,12 @@ import ./tuner { Backlog, Tuner, leaves_room }
 import ./uart { Parity, Uart }
 
 // Each of these claims that it only changes speed when the wire is idle.
-claim never uses Uart.write_line except [Driver.open, Driver.on_interrupt, Driver.set_speed]
+claim never uses Uart.write_line except [
+  Driver.open,
+  Driver.on_interrupt,
+  Driver.cancel_sending,
+  Driver.set_speed,
+]
 
 pub type Hertz = divisor.Hertz
 pub type Tolerance = divisor.Tolerance
@@ -302,9 +307,19 @@ pub fn Driver.write(edit self, bytes: [u8]) -> Size uses Uart {
 }
 
 // Throws away the bytes that have been accepted and not yet given to the port, and returns how many
-// that was. Those in the port can't be called back, so up to 17 may still finish.
+// that was. Those in the port can't be called back, so up to 17 may still finish. A speed change
+// that's waiting isn't called off, and is made at once if the wire is idle.
 pub fn Driver.cancel_sending(edit self) -> Size uses Uart {
+  claim before Uart.write_line(chosen, _) { is_wire_idle() and chosen == old @sender.next_divisor }
+
   count = @sender.cancel()
+
+  // If this were left to an interrupt, a `write` that came first would be refused.
+  if @is_changing_speed() {
+    status = Uart.read_status()
+    @serve_sender(status, uart.received_count(status))
+  }
+
   @update_causes()
   count
 }

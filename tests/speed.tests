@@ -1,7 +1,7 @@
 import serialport { Driver, Settings, UnreachableSpeed }
 import ../simulator { Departure, Simulator }
 import ../uart { Uart }
-import ./board { Board, counting, settings }
+import ./board { Board, counting, flow_settings, settings }
 
 fn sent_at(divisor: uart.Divisor, bytes: [u8]) -> List<Departure> {
   bytes.map(byte => Departure { byte, divisor })
@@ -71,6 +71,51 @@ test "a second change replaces one that's waiting, but a refused one doesn't" {
   board.write_all("b")
   board.settle()
   expect board.uart.departures == sent_at(1, "a") + sent_at(6, "b")
+}
+
+test "after cancelling, a new speed still waits for the bytes in the port" {
+  var board = Board.new(flow_settings)
+  board.uart.peer_sets_cts(true)
+  board.write_all(counting(30))
+  board.uart.peer_sets_cts(false)
+  board.set_speed(9600)
+  board.run(each(0, 159))
+  expect board.cancel_sending() == 14
+  expect board.driver.is_changing_speed() and board.write("next") == 0
+
+  board.run(160 - board.elapsed_bits)
+  expect board.uart.divisor == 12 and board.write("next") == 4
+  board.uart.peer_sets_cts(true)
+  board.settle()
+  expect board.uart.departures == sent_at(1, counting(16)) + sent_at(12, "next")
+}
+
+test "cancelling all that held up a new speed sets it at once, so that a write can follow" {
+  var board = Board.new(flow_settings)
+  board.write_all(counting(30))
+  board.set_speed(9600)
+  expect board.cancel_sending() == 30
+  expect board.uart.divisor == 12 and not board.uart.is_interrupting()
+  expect board.write("next") == 4
+  board.uart.peer_sets_cts(true)
+  board.settle()
+  expect board.uart.departures == sent_at(12, "next")
+}
+
+test "what the port holds when cancelling sets a speed is kept, and isn't taken for a delay" {
+  var board = Board.new(flow_settings)
+  board.receive_burst(counting(200))
+  board.write_all("old")
+  board.set_speed(9600)
+  board.uart.peer_sends(counting(10))
+  board.run(100)
+  expect board.cancel_sending() == 3
+  expect board.uart.trigger_level == 1 and board.entries_in_port() == 10
+  expect board.driver.position() == 200 and board.uart.is_rts_on
+
+  board.receive_burst(counting(200))
+  expect board.bytes_read() == counting(200) + counting(10) + counting(200)
+  expect board.uart.trigger_level == 14
 }
 
 test "opening lets a boot loader's last bytes finish at their own speed" {
