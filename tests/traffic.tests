@@ -4,7 +4,7 @@ import random
 import serialport { Level, Settings }
 import ../simulator { Departure, Frame, Simulator }
 import ../uart { Uart }
-import ./board { Board, flow_settings, settings }
+import ./board { Board, buffer_size, flow_settings, settings }
 
 table Speed | baud: u32 | divisor: u16 {
   slow      | 9600      | 12
@@ -24,6 +24,7 @@ type Step =
   | spurious_interrupt
   | read(u8)
   | write(u8)
+  | cancel_sending
   | set_speed(Speed)
 
 // What the application has been promised.
@@ -55,6 +56,12 @@ fn take_step(edit board: Board, edit promised: Promised, step: Step) {
       for byte in bytes[..board.write(bytes)] {
         promised.departures.push(Departure { byte, divisor: promised.divisor })
       }
+    }
+    :cancel_sending => {
+      promised.departures.truncate(promised.departures.size - board.cancel_sending())
+      expect promised.departures.size - board.uart.departures.size <= 17
+      expect not board.driver.is_waiting_for_cts()
+      expect board.driver.is_changing_speed() or board.driver.send_room() == buffer_size
     }
     :set_speed(speed) => {
       board.set_speed(speed.baud)
@@ -148,5 +155,17 @@ test "and in long runs with flow control, where CTS comes and goes" {
 
   board = checked_run(steps, chosen: flow_settings)
   expect board.faults().count(report => report.event is :fault(:overrun)) >= 10
+  expect board.bytes_read().size >= 1000 and board.bytes_sent().size >= 500
+}
+
+test "and in long runs where the application cancels, with or without flow control" {
+  var rng = random.new(each(0..20)), steps = List<Step>()
+  for _ in 0..2000 {
+    if rng.below(10) == 0 { steps.push(:peer_sets_cts(rng.below(2) == 0)) }
+    if rng.below(10) == 0 { steps.push(:cancel_sending) }
+    steps.push(random_step(edit rng))
+  }
+
+  board = checked_run(steps, chosen: each(settings, flow_settings))
   expect board.bytes_read().size >= 1000 and board.bytes_sent().size >= 500
 }
