@@ -310,7 +310,26 @@ pub fn Driver.write(edit self, bytes: [u8]) -> Size uses Uart {
 // that was. Those in the port can't be called back, so up to 17 may still finish. A speed change
 // that's waiting isn't called off, and is made at once if the wire is idle.
 pub fn Driver.cancel_sending(edit self) -> Size uses Uart {
+  claim result == (old self).unsent().size
+
+  // No cancelled byte is given to the port, or kept for a later call to give.
+  claim Uart.write_data never called and @unsent() == []
+
+  // Nor is there an interrupt for room to send (bit 1) or for CTS (bit 3).
+  claim not @is_waiting_for_cts() and (@causes & (2 | 8)) == 0
+
+  claim @requested_divisor() == old @sender.next_divisor
   claim before Uart.write_line(chosen, _) { is_wire_idle() and chosen == old @sender.next_divisor }
+  claim if (old self).is_changing_speed() { @changed_speed_if_idle([]) }
+
+  claim Uart.read_data never called and @unread() == (old self).unread()
+  claim @position() == (old self).position() and @receiver.excused == old @receiver.excused
+  claim Uart.write_rts never called
+  claim if Uart.write_line.calls.size > 0 {
+    @has_fresh_tuning() and @receiver.is_paused == old @receiver.is_paused
+  } else {
+    identical(@receiver, old @receiver)
+  }
 
   count = @sender.cancel()
 
