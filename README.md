@@ -45,6 +45,7 @@ fn main() {
 | `on_interrupt()` | Serves the port. Call it from the interrupt handler. |
 | `read(edit buffer)` | Returns what comes next: a run of intact `:bytes`, one `:fault`, or `:nothing`. With an empty buffer it returns `:bytes(0)` for as long as an intact byte is next, so don't loop on one. |
 | `write(bytes)` | Accepts as many bytes as fit, and returns how many. |
+| `cancel_sending()` | Throws away the accepted bytes that the port hasn't been given, and returns how many. Up to 17 may still finish after it. |
 | `set_speed(baud)` | Changes speed once the bytes already accepted have left the wire. Until then `write` accepts none. Like `open`, it fails with `UnreachableSpeed` if no divisor is within tolerance. |
 | `position()`, `send_room()`, `is_changing_speed()`, `trigger_level()` | Report the driver's state. |
 | `is_holding_peer_off()` | Says whether the driver has RTS off, to make the peer wait. |
@@ -53,6 +54,23 @@ fn main() {
 **Calls mustn't overlap.** Mask the port's interrupt in the processor around the calls that you make outside its handler.
 
 A fault is a `:parity_error(byte)`, a `:framing_error(byte)`, a `:line_break` or an `:overrun`. Its position is the number of bytes, intact or spoiled, that were received before it. If you stop reading, the driver's buffer fills and then the port's, and only then is there an overrun. Flow control stops the peer before that.
+
+## Giving up on a message
+`cancel_sending()` throws away every byte that the driver has accepted and hasn't yet given to the port, and returns how many that was. It can't fail, doesn't wait, and works with or without flow control.
+
+```stet
+accepted = driver.write(command)
+// Later, with no reply:
+dropped = driver.cancel_sending()
+_ = driver.write(fresh_command)
+```
+
+The last `dropped` bytes that were accepted are never sent, and all the others leave. So the peer gets the first `accepted - dropped` bytes of the command. If `dropped` is more than `accepted`, the cut is in an earlier write.
+
+- **Up to 17 bytes may still finish after it,** even with CTS off. Sixteen in the port's queue and one on the wire can't be called back. What you write next follows them.
+- The cancelled bytes' places are free at once. They cause no more interrupts, and `is_waiting_for_cts()` is false.
+- What has been received, its positions and RTS stay as they were.
+- A speed change that's waiting isn't called off. It's made at once if the wire is idle. Otherwise `write` still accepts nothing until the bytes in the port have left and the change is made.
 
 ## Allowing for a delay that you know of
 The driver has no clock, so it counts a delay in the bytes that arrive during it. A delay goes unseen if no bytes arrive in it, if the first byte after a silence doesn't fit in the buffer, or if it falls inside the handler and loses nothing. One that's seen fades, so a long delay that's rare can lose bytes every time.
@@ -92,7 +110,7 @@ You then lose nothing however slowly you read, if the peer keeps within your all
 
 **Receiving.** The stop mark is the buffer's size less the allowance. RTS goes off in the first interrupt that leaves at least that many places taken. It comes on in the first read or interrupt that leaves at most half that many, and nothing that it saw waiting in the port. `open` turns it on if the port holds nothing received, and otherwise off. A peer that ignores RTS has each loss marked, as usual.
 
-**Sending.** The driver only gives the port bytes in a call that has seen CTS on. Those already in the port still leave, so up to 17 finish after it goes off. `write` still accepts all that fits, and sending resumes by interrupt. A speed change waits for the bytes that CTS is holding up, however long that takes.
+**Sending.** The driver only gives the port bytes in a call that has seen CTS on. Those already in the port still leave, so up to 17 finish after it goes off. `write` still accepts all that fits, and sending resumes by interrupt. A speed change waits for the bytes that CTS is holding up, however long that takes, unless you cancel them.
 
 In the simulator, `peer_sets_cts(is_on)` sets CTS, which starts off, and `peer_obeys_rts(after_frames)` has the peer stop for RTS.
 
@@ -128,21 +146,22 @@ These hold whatever the port's registers say, for buffer sizes of `<16, 16>`, `<
 - The receive interrupt is only off while every place is taken. The `read` that frees one turns it on again.
 
 **Sending**
-- Every byte that `write` accepts is either still held or has been given to the port, once and in order. `write` accepts all that fits, and nothing while a speed change is waiting.
+- Every byte that `write` accepts is still held, has been cancelled or has been given to the port, once and in order. `write` accepts all that fits, and nothing while a speed change is waiting.
 - An interrupt gives the port as many bytes as its queue has room for, unless it has to wait for CTS, and no call gives it more. While the driver holds bytes, the interrupt for room in that queue is on, or the one for CTS if it's waiting for that.
+- `cancel_sending` returns exactly how many bytes the driver held, gives the port none of them and keeps none. It leaves the interrupts for room and for CTS off. It doesn't change what's unread, its positions, RTS or the speed that was asked for.
 
 **Flow control**
 - At a reachable speed, `open` fails exactly when the allowance is out of range, and then doesn't touch the port.
 - `open`, `on_interrupt` and `read` turn RTS on and off exactly as described above, and no other call sets it. `is_holding_peer_off()` is true exactly when the driver last set it off.
 - After any call that leaves RTS on, the buffer has more free places than the allowance.
 - A `read` that empties the buffer leaves RTS on, unless it saw entries in the port, and then the receive interrupt is on.
-- The port is only given a byte if the same call's latest look at it showed CTS on. The driver waits for CTS exactly when its last try to send found it off, with bytes to send.
+- The port is only given a byte if the same call's latest look at it showed CTS on. The driver waits for CTS exactly when its last try to send found it off, and it still has bytes to send.
 - Without flow control, RTS is never set, and CTS never holds up a byte.
 
 **The speed**
 - A speed is refused exactly when no divisor matches it within the tolerance that was given to `open`. A refusal leaves the driver, and the port's speed, trigger level and interrupts, as they were. Otherwise the closest divisor, or the faster of two, is the one that's set or waiting to be. It's set with the parity that was given to `open`.
 - The speed is only set when the driver has no bytes to send, the port has said that its queue and the wire are empty, and it has been given nothing since.
-- A waiting change is made by the first interrupt that finds all that to be so, or at once if `open` or `set_speed` does. Until then, an interrupt that leads to it is on.
+- A waiting change is made by the first interrupt that finds all that to be so, or at once if `open`, `set_speed` or `cancel_sending` does. Until then, an interrupt that leads to it is on.
 
 **The trigger level**
 - No level above the `highest_level` that was given to `open` is ever written to the port, before or after a speed change.
@@ -161,7 +180,8 @@ Each is about one call, and the registers that it reads and writes. They take it
 
 ## What's only tested
 The tests run the driver on the simulator, with generated traffic, late interrupts, slow readers and stalls between register accesses, and compare what it reports with what happened on the wires. They also compare the trigger level with a plain model of its rules, and with how late each interrupt really was. Only they show that:
-- On a port that follows its data sheet, the calls add up: every byte is delivered or sent in the end, at the right speed.
+- On a port that follows its data sheet, the calls add up: every byte is delivered or sent in the end, at the right speed, unless it's cancelled.
+- On the wire, just the bytes that `cancel_sending` counted are missing, and no more than 17 earlier ones finish after it.
 - An overrun's mark is where bytes were really lost. With prompt interrupts, a byte is lost only when both the driver's buffer and the port's are full.
 - The delay that's seen matches the real one, where bytes arrive to show it.
 - A caller that keeps up loses nothing if no interrupt is more bytes late than 14 less `highest_level`.
