@@ -92,7 +92,7 @@ test "after cancelling, a new speed still waits for the bytes in the port" {
 
 test "cancelling all that held up a new speed sets it at once, so that a write can follow" {
   var board = Board.new(flow_settings)
-  board.write_all(counting(30))
+  expect board.write(counting(30)) == 30
   board.set_speed(9600)
   expect board.cancel_sending() == 30
   expect board.uart.divisor == 12 and not board.uart.is_interrupting()
@@ -105,7 +105,7 @@ test "cancelling all that held up a new speed sets it at once, so that a write c
 test "what the port holds when cancelling sets a speed is kept, and isn't taken for a delay" {
   var board = Board.new(flow_settings)
   board.receive_burst(counting(200))
-  board.write_all("old")
+  expect board.write("old") == 3
   board.set_speed(9600)
   board.uart.peer_sends(counting(10))
   board.run(100)
