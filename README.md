@@ -138,7 +138,7 @@ An upload with flow control: 65536 of 65536 bytes, 0 overruns
 With the default settings, a stream that's served on time costs one interrupt and 15 register reads for every 14 bytes. The driver's own work to receive a byte and send it back took about 3 ns on an x86-64 server, over 1 GiB. To time it, run `stet build bench/main.stet -o tmp/bench && tmp/bench`.
 
 ## What's proved
-These hold whatever the port's registers say, for buffer sizes of `<16, 16>`, `<100, 37>` and `<256, 256>`. To cover another pair, add it to proved.stet.
+These hold for buffer sizes of `<16, 16>`, `<100, 37>` and `<256, 256>`. To cover another pair, add it to proved.stet. They hold whatever the port's registers say, except that the driver panics if the status counts more than sixteen bytes in a queue.
 
 **Receiving**
 - Every byte and fault that's taken from the port is given to `read`'s caller once and in order, with the right position, and a spoiled byte is never given as an intact one. `read` returns `:nothing` only when the driver holds nothing.
@@ -154,29 +154,30 @@ These hold whatever the port's registers say, for buffer sizes of `<16, 16>`, `<
 - At a reachable speed, `open` fails exactly when the allowance is out of range, and then doesn't touch the port.
 - `open`, `on_interrupt` and `read` turn RTS on and off exactly as described above, and no other call sets it. `is_holding_peer_off()` is true exactly when the driver last set it off.
 - After any call that leaves RTS on, the buffer has more free places than the allowance.
-- A `read` that empties the buffer leaves RTS on, unless it saw entries in the port, and then the receive interrupt is on.
+- A `read` that empties the buffer leaves RTS on, unless it saw more waiting in the port. In that case, the receive interrupt is on.
 - The port is only given a byte if the same call's latest look at it showed CTS on. The driver waits for CTS exactly when its last try to send found it off, and it still has bytes to send.
 - Without flow control, RTS is never set, and CTS never holds up a byte.
 
 **The speed**
 - A speed is refused exactly when no divisor matches it within the tolerance that was given to `open`. A refusal leaves the driver, and the port's speed, trigger level and interrupts, as they were. Otherwise the closest divisor, or the faster of two, is the one that's set or waiting to be. It's set with the parity that was given to `open`.
 - The speed is only set when the driver has no bytes to send, the port has said that its queue and the wire are empty, and it has been given nothing since.
-- A waiting change is made by the first interrupt that finds all that to be so, or at once if `open`, `set_speed` or `cancel_sending` does. Until then, an interrupt that leads to it is on.
+- A waiting change is made by the first call of `open`, `set_speed`, `cancel_sending` or `on_interrupt` that finds nothing left to send. Until then, an interrupt is on for whatever it's waiting for.
 
 **The trigger level**
 - No level above the `highest_level` that was given to `open` is ever written to the port, before or after a speed change.
 - After each call, the last level written to the port is the one that `trigger_level()` reports. It's 1 after `open` and after a speed change.
-- After an interrupt that's seen to be late, the level is low enough that the same delay would leave two places free, or else it's 1. The delay is the number of bytes that it finds past the level, or after a silence between two bytes that it takes.
-- The level drops to 1 if an interrupt finds an overrun, or a full queue that it can't empty.
-- Until the next speed change, a delay is forgotten by just one byte for each 256 later batches. Up to the lower of `highest_level` and 14 less that delay, the level rises by one with each batch in which no burst starts.
-- Those three make allowance for a backlog: what the port gathered before `open`, before a speed change or while the receive interrupt was off. The backlog and the byte after it aren't a delay, and their batch can only lower the level. A full queue doesn't count after a backlog of 14 or more, and nor does an overrun within one of 16.
+- After an interrupt that's seen to be late, the level is low enough that the same delay would leave two places free in the port, or else it's 1. The delay is the number of bytes that it finds past the level, or after a silence between two bytes that it takes.
+- The level drops to 1 if an interrupt takes an overrun's mark from the port, or finds a full queue that it can't empty.
+- A delay is forgotten by just one byte for each 256 later receive interrupts, or all at once by a speed change.
+- The level rises by one with each receive interrupt that only takes more of a burst that had already begun. It stops at `highest_level`, or at 14 less the remembered delay if that's lower.
+- The last four rules make an exception for a backlog, which is what the port gathered before `open`, before a speed change or while the receive interrupt was off. The backlog and the byte after it aren't a delay. The interrupt that finds them can lower the level, but doesn't raise it or help to forget a delay. A full queue doesn't drop the level to 1 after a backlog of 14 or more, and nor does an overrun within a backlog of 16.
 
 **The handler**
-- It always returns, and no call allocates, if the same is true of the board's `Uart`.
+- It never loops forever, and no call allocates, if the same is true of the board's `Uart`.
 - Unless it has just changed the speed, it leaves the port with no reason to interrupt until more has happened on the wires. So a full buffer doesn't keep the processor in the handler.
 
 ### Where the proofs stop
-Each is about one call, and the registers that it reads and writes. They take it that calls don't overlap, that nothing else writes to the port, and that the board calls `on_interrupt` when the port interrupts. Nothing checks those. They say nothing of time or of the wires, and take the meaning of the registers from uart.stet.
+Each is about one call, and the registers that it reads and writes. They assume that calls don't overlap, that nothing else writes to the port or takes bytes from it, and that the board calls `on_interrupt` when the port interrupts. Nothing checks those. They say nothing of time or of the wires, and take the meaning of the registers from uart.stet.
 
 ## What's only tested
 The tests run the driver on the simulator, with generated traffic, late interrupts, slow readers and stalls between register accesses, and compare what it reports with what happened on the wires. They also compare the trigger level with a plain model of its rules, and with how late each interrupt really was. Only they show that:
