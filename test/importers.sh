@@ -16,6 +16,15 @@ quietly() {
   report=$("$@" 2>&1) || fail "$* failed: $report"
 }
 
+# A guard that only follows from the claims is proved in this project, but an importer's release may
+# not manage it. So each has to follow from the types and the code around it.
+check_guards() {
+  quietly stet check -v "$1"
+  if echo "$report" | grep 'left to the prover of claims' >&2; then fail "those need claims"; fi
+}
+
+check_guards serialport.stet
+
 # The package is added from a copy, since other scripts write to this folder while this one runs.
 mkdir "$scratch/serialport"
 cp ./*.stet "$scratch/serialport"
@@ -83,3 +92,35 @@ export fn receive(edit buffer: [u8]) -> Int {
 END
 
 quietly stet release src/firmware.stet --lib c --freestanding -o out/firmware
+
+# Every call, with flow control or without, at buffer sizes from the smallest up.
+cat > src/every_call.stet <<'END'
+import acme/serialport { Driver, FlowControl, Settings }
+import acme/serialport/uart { Uart }
+import ./board { Board }
+
+export fn use_each_size(allowance: Int?, baud: u32, edit buffer: [u8]) {
+  flow_control = allowance.map(frames => FlowControl { allowance: frames })
+  settings = Settings { clock_hz: 1_843_200, flow_control }
+  use_every_call<16, 16>(settings, baud, edit buffer)
+  use_every_call<17, 300>(settings, baud, edit buffer)
+  use_every_call<1000, 17>(settings, baud, edit buffer)
+  use_every_call<65_536, 65_536>(settings, baud, edit buffer)
+}
+
+fn use_every_call<receive_size, send_size>(settings: Settings, baud: u32, edit buffer: [u8]) {
+  with Uart = Board {} {
+    var driver = Driver<receive_size, send_size>.open(settings, baud) catch _ { return }
+    driver.on_interrupt()
+    _ = driver.read(edit buffer)
+    _ = driver.write(buffer)
+    _ = driver.cancel_sending()
+    driver.set_speed(baud) catch _ {}
+    _ = (driver.position(), driver.send_room(), driver.trigger_level(), driver.is_changing_speed())
+    _ = (driver.is_holding_peer_off(), driver.is_waiting_for_cts())
+  }
+}
+END
+
+check_guards src/every_call.stet
+quietly stet release src/every_call.stet --lib c --freestanding -o out/every_call
