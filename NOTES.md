@@ -21,6 +21,7 @@ None.
 15. Flow control never leaves the line stuck. If I keep reading, the peer may send again, and whenever CTS is on, my waiting bytes go out with no further call from me.
 16. A byte that I cancelled is never sent.
 17. Cancelling's count is exact: that many of the last bytes accepted are dropped, and all the others leave.
+18. A program that uses the package as README.md says can be released.
 
 ## Other rules
 - Rules 12 and 13 don't cover what the port gathered before `open`, which takes up the room that's left for a delay. Any loss is marked, and calling `on_interrupt` straight after `open` frees that room.

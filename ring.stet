@@ -39,6 +39,7 @@ pub fn Ring.push(edit self, item: T) {
 pub fn Ring.extend(edit self, items: [T]) {
   require items.size <= @room()
   claim @items() == (old self).items() + items
+  claim @size == old @size + items.size
 
   // They go in as two blocks: up to the end of the slots, and then from their start.
   tail = wrapped<n>(@head + @size)

@@ -169,7 +169,7 @@ pub fn Driver.open(settings: Settings, baud: u32) -> Driver<receive_size, send_s
   Uart.write_interrupts(driver.causes)
 
   // This comes last, since the peer may start to send at once.
-  if stop_mark is not none { driver.receiver.set_rts(waiting == 0) }
+  if driver.receiver.stop_mark is not none { driver.receiver.set_rts(waiting == 0) }
   driver
 }
 

@@ -126,7 +126,7 @@ fn Tuner.fade_delay(edit self) {
   }
 }
 
-fn Tuner.level_for_traffic(edit self, batch: Batch) -> Int {
+fn Tuner.level_for_traffic(edit self, batch: Batch) -> Level {
   is_short_burst = batch.starts_burst and batch.size < @level
   if not is_short_burst {
     @short_bursts = 0
