@@ -169,5 +169,16 @@ pub fn SizedBoard.faults(self) -> List<Report> {
   @reports.filter(report => report.event is :fault(_))
 }
 
+// A port that a boot loader has just given that many bytes to send.
+pub fn boot_loaders_port(unsent: Size, divisor: uart.Divisor = 12) -> Simulator {
+  var port = Simulator.new()
+  with Uart = edit port {
+    Uart.write_line(divisor, :no_parity)
+    for byte in counting(unsent) { Uart.write_data(byte) }
+  }
+
+  port
+}
+
 // 0, 1, 2 and so on, so that a byte that's out of place is noticed.
 pub fn counting(size: Size) -> List<u8> { List.filled_by(size, at => u8.wrap(at)) }

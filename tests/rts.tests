@@ -3,7 +3,9 @@
 import serialport { Driver, FlowControl, InvalidAllowance, Level, Settings }
 import ../simulator { Simulator }
 import ../uart { Uart }
-import ./board { LargeBoard, Report, SizedBoard, counting, flow_settings, settings }
+import ./board {
+  LargeBoard, Report, SizedBoard, boot_loaders_port, counting, flow_settings, settings,
+}
 
 fn allowing(allowance: Int) -> Settings {
   Settings { ..settings, flow_control: FlowControl { allowance } }
@@ -155,9 +157,50 @@ test "opening turns RTS on if the port holds nothing, and otherwise leaves that 
   expect board.uart.is_rts_on and board.places_taken() == held
 }
 
+// A port that's opened while 16 bytes are leaving at 9,600 baud, and whose peer has 1,000 to send.
+fn opened_while_sending(was_rts_on: Bool = false) -> LargeBoard {
+  var port = boot_loaders_port(16)
+  with Uart = edit port { Uart.write_rts(was_rts_on) }
+  var board = LargeBoard.with_port(port, flow_settings)
+  board.uart.peer_obeys_rts(17)
+  board.uart.peer_sends(counting(1000))
+  board
+}
+
+test "the peer is held off until opening has set its speed" {
+  var board = opened_while_sending(was_rts_on: each(false, true))
+  is_reading = each(false, true)
+  for _ in 0..=159 {
+    if is_reading { expect not board.read(16) }
+    expect not board.uart.is_rts_on and board.driver.is_holding_peer_off()
+    expect board.uart.divisor == 12
+    board.run(1)
+  }
+
+  expect board.uart.divisor == 1 and board.uart.is_rts_on and board.uart.arrivals == []
+  expect not board.driver.is_holding_peer_off()
+  board.settle()
+  expect board.bytes_read() == counting(1000) and board.faults() == []
+}
+
+test "the peer is let go by whichever call sets the first speed" {
+  var board = opened_while_sending()
+  board.uart.advance(200)
+  expect not board.uart.is_rts_on and board.uart.arrivals == []
+
+  cancels = each(true, false)
+  if cancels { expect board.cancel_sending() == 0 } else { board.set_speed(9600) }
+  expect not board.driver.is_changing_speed()
+  expect board.uart.divisor == if cancels { 1 } else { 12 }
+  board.run(100)
+  expect board.uart.is_rts_on and board.uart.arrivals.size == 10
+  board.settle()
+  expect board.bytes_read() == counting(1000) and board.faults() == []
+}
+
 test "without flow control, RTS stays as it was" {
   was_on = each(true, false)
-  var port = Simulator.new()
+  var port = boot_loaders_port(each(0, 16))
   with Uart = edit port { Uart.write_rts(was_on) }
   var board = LargeBoard.with_port(port)
   board.uart.peer_sends(counting(300))
