@@ -11,6 +11,9 @@ pub type Sender<n> {
   // CTS was off at the last try to give the port some of the outbox.
   pub readonly is_waiting_for_cts: Bool = false,
 
+  // The speed that was last set, or none while opening is still waiting to set one.
+  pub readonly divisor: Divisor? = none,
+
   // The speed to change to, once all that was accepted before it has been sent.
   pub readonly next_divisor: Divisor? = none,
 }
@@ -70,6 +73,7 @@ pub inline fn Sender.serve(edit self, status: u16) {
     @refill(status)
   } else if @next_divisor is some(divisor) and uart.is_done_sending(status) {
     Uart.write_line(divisor, @parity)
+    @divisor = divisor
     @next_divisor = none
   }
 }

@@ -116,6 +116,14 @@ pub unique type Driver<receive_size, send_size> {
   claim every pub method {
     if (old self).has_room_for_allowance() { @has_room_for_allowance() }
   }
+  claim every pub method {
+    @sender.divisor == (last_divisor_written() else old @sender.divisor)
+  }
+  claim every pub method {
+    before Uart.write_rts(is_on) {
+      if is_on { (old self).has_set_speed() or Uart.write_line called }
+    }
+  }
 
 // Takes over the port. Whatever it has already received will be delivered, and whatever it's still
 // sending, as a boot loader may have left it, is finished before the speed is set.
@@ -143,6 +151,11 @@ pub fn Driver.open(settings: Settings, baud: u32) -> Driver<receive_size, send_s
   }
 
   claim if succeeds { last_causes_written() == result.causes }
+  claim if succeeds { result.sender.divisor == last_divisor_written() }
+  claim before Uart.write_rts(is_on) {
+    if is_on { Uart.write_line called }
+  }
+
   claim if fails { Uart.read_status never called }
   claim if succeeds and settings.flow_control is not none {
     last Uart.read_status returned found
@@ -545,13 +558,17 @@ spec fn Driver.changed_speed_if_idle(self, held: [u8]) -> Bool {
 
 // The divisor that's waiting to be set, or else the one that this call has set.
 spec fn Driver.requested_divisor(self) -> Divisor? {
-  @sender.next_divisor else Uart.write_line.calls.last().map(call => call.args.divisor)
+  @sender.next_divisor else last_divisor_written()
 }
 
 spec fn wrote_no_settings() -> Bool {
   Uart.write_line never called
     and Uart.write_trigger never called
     and Uart.write_interrupts never called
+}
+
+spec fn last_divisor_written() -> Divisor? {
+  Uart.write_line.calls.last().map(call => call.args.divisor)
 }
 
 spec fn last_trigger_written() -> Int? {
@@ -591,6 +608,8 @@ fn stop_mark_for(settings: Settings, receive_size: Size) -> Size? {
   if allowance < 1 or allowance > largest { fail InvalidAllowance { allowance, largest } }
   receive_size - allowance
 }
+
+fn Driver.has_set_speed(self) -> Bool { @sender.divisor is not none }
 
 fn Driver.serve_sender(edit self, status: u16, backlog: Backlog) {
   require uart.unsent_count(status) <= uart.queue_size

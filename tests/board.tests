@@ -159,6 +159,12 @@ pub fn SizedBoard.entries_in_port(edit self) -> Int {
   uart.received_count(with Uart = edit @uart { Uart.read_status() })
 }
 
+// How many frames have left the port, and not yet been read.
+pub fn SizedBoard.places_taken(edit self) -> Int {
+  kept = @uart.arrivals.count(arrival => not arrival.was_lost)
+  kept - @entries_in_port() - @reports.count(report => report.event is not :fault(:overrun))
+}
+
 pub fn SizedBoard.bytes_read(self) -> List<u8> {
   @reports.filter_map(report => if report.event is :intact(byte) { some(byte) } else { none })
 }

@@ -2,17 +2,23 @@
 
 import random
 import serialport { FlowControl, Level, Settings }
-import ../uart { Parity }
-import ./board { SizedBoard, counting, settings }
+import ../uart { Parity, Uart }
+import ./board { SizedBoard, boot_loaders_port, counting, settings }
+
+// No test here asks for this speed, so the port only has it until the driver first sets one.
+const boot_divisor: uart.Divisor = 3
 
 type RtsModel { stop_mark: Int, is_on: Bool = true }
 
-// Call this after each interrupt and each read.
+// Call this after each interrupt and each read, and after the call that sets the first speed.
 fn RtsModel.check<n>(edit self, edit board: SizedBoard<n>) {
   in_port = board.entries_in_port()
-  taken = board.uart.arrivals.size - in_port - board.reports.size
+  taken = board.places_taken()
   if taken >= @stop_mark { @is_on = false }
-  if 2 * taken <= @stop_mark and in_port == 0 { @is_on = true }
+  if 2 * taken <= @stop_mark and in_port == 0 and board.uart.divisor != boot_divisor {
+    @is_on = true
+  }
+
   expect board.uart.is_rts_on == @is_on and board.driver.is_holding_peer_off() == not @is_on
 }
 
@@ -86,4 +92,41 @@ test "holding the peer off never makes an interrupt seem later than it was" (see
   board.latency = 0
   board.receive_burst(counting(200))
   expect board.uart.trigger_level >= 14 - bytes_late
+}
+
+test "whatever happens while opening waits, RTS is off until a speed is set, and then comes on" (
+  seed: u64,
+) {
+  var rng = random.new(seed +% u64(each(0..10))), port = boot_loaders_port(16, boot_divisor)
+  with Uart = edit port { Uart.write_rts(rng.below(2) == 0) }
+
+  // The peer may be sending already, and may take a while to stop.
+  port.peer_obeys_rts(rng.below(30))
+  port.peer_sends(counting(rng.below(30)))
+  port.advance(rng.below(170))
+
+  allowance = 1 + rng.below(15)
+  var board =
+    SizedBoard<16>.with_port(port, Settings { ..settings, flow_control: FlowControl { allowance } })
+  var model = RtsModel { stop_mark: 16 - allowance, is_on: false }
+  model.check(edit board)
+  for _ in 0..30 {
+    board.uart.advance(rng.below(20))
+    was_waiting = board.uart.divisor == boot_divisor
+    call = rng.below(4)
+    match call {
+      0 => board.interrupt()
+      1 => _ = board.read(rng.below(8))
+      2 => _ = board.cancel_sending()
+      else => board.set_speed(if rng.below(2) == 0 { 9600 } else { 115_200 })
+    }
+
+    is_waiting = board.uart.divisor == boot_divisor
+    if call < 2 or is_waiting != was_waiting { model.check(edit board) }
+    expect board.uart.is_rts_on == model.is_on and not (is_waiting and board.uart.is_rts_on)
+  }
+
+  board.uart.peer_sends(counting(20))
+  board.settle()
+  expect board.uart.is_rts_on and board.reports == board.expected_reports()
 }

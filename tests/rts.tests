@@ -20,12 +20,6 @@ fn upload_of(size: Size, highest_level: Level = 14, frames_to_stop: Size = 17) -
   board
 }
 
-// How many frames have left the port, and not yet been read.
-fn SizedBoard.places_taken(edit self) -> Int {
-  kept = @uart.arrivals.count(arrival => not arrival.was_lost)
-  kept - @entries_in_port() - @reports.count(report => report.event is not :fault(:overrun))
-}
-
 fn SizedBoard.run_until_taken(edit self, places: Size) {
   while @places_taken() < places {
     expect @uart.is_rts_on and not @driver.is_holding_peer_off()
