@@ -22,6 +22,7 @@ None.
 16. A byte that I cancelled is never sent.
 17. Cancelling's count is exact: that many of the last bytes accepted are dropped, and all the others leave.
 18. A program that uses the package as README.md says can be released.
+19. With flow control, the driver never tells the peer to send before it has set a speed.
 
 ## Other rules
 - Rules 12 and 13 don't cover what the port gathered before `open`, which takes up the room that's left for a delay. Any loss is marked, and calling `on_interrupt` straight after `open` frees that room.
@@ -45,8 +46,8 @@ None.
 - Flow control is chosen by `open`, doesn't change, and is off by default. Without it, the driver ignores CTS and never touches RTS.
 - The allowance is 17 by default, and from 1 to one less than the receive buffer's size. Any other is refused before the port is touched. If the speed is unreachable too, that's the failure that's reported.
 - The stop mark is the buffer's size less the allowance. RTS goes off in the first interrupt that leaves at least that many places taken.
-- RTS comes on in the first read or interrupt that leaves at most half the stop mark taken, rounded down, and nothing that it saw waiting in the port. A read that could turn it on always looks at the port. Otherwise RTS stays as it was, also through a speed change.
-- `open` turns RTS on if the port holds nothing received, even if its speed has to wait, and otherwise off.
+- RTS comes on in the first read or interrupt that leaves at most half the stop mark taken, rounded down, and nothing that it saw waiting in the port. A read that could turn it on always looks at the port. Otherwise RTS stays as it was, also through any speed change after the first.
+- `open` turns RTS on if it sets its speed at once and the port holds nothing received, and otherwise off. No call turns it on until a speed has been set. The one that sets the first speed then turns it on as a read or an interrupt would.
 - Time for which the peer is held off is never a delay. The frames that it finishes after RTS goes off can show one, as any others do.
 - With flow control, the port is only given bytes in a call that has seen CTS on. `write` still accepts all that fits, and waiting for CTS causes no interrupts until it's on.
 - The driver says that it has stopped for want of CTS if it holds bytes to send, and CTS was off when it last tried to give them to the port.

@@ -69,7 +69,7 @@ The last `dropped` bytes that were accepted are never sent, and all the others l
 
 - **Up to 17 bytes may still finish after it,** even with CTS off. Sixteen in the port's queue and one on the wire can't be called back. What you write next follows them.
 - The cancelled bytes' places are free at once. They cause no more interrupts, and `is_waiting_for_cts()` is false.
-- What has been received, its positions and RTS stay as they were.
+- What has been received and its positions stay as they were. So does RTS, unless this call sets the speed that `open` was waiting for.
 - A speed change that's waiting isn't called off. It's made at once if the wire is idle. Otherwise `write` still accepts nothing until the bytes in the port have left and the change is made.
 
 ## Allowing for a delay that you know of
@@ -108,7 +108,9 @@ You then lose nothing however slowly you read, if the peer keeps within your all
 
 **Flow control doesn't make up for late interrupts.** It's the handler that turns RTS off, so the port can still overrun while an interrupt waits. Work out `highest_level` as above, counting the time until the handler has also set RTS.
 
-**Receiving.** The stop mark is the buffer's size less the allowance. RTS goes off in the first interrupt that leaves at least that many places taken. It comes on in the first read or interrupt that leaves at most half that many, and nothing that it saw waiting in the port. `open` turns it on if the port holds nothing received, and otherwise off. A peer that ignores RTS has each loss marked, as usual.
+**Receiving.** The stop mark is the buffer's size less the allowance. RTS goes off in the first interrupt that leaves at least that many places taken. It comes on in the first read or interrupt that leaves at most half that many, and nothing that it saw waiting in the port. A peer that ignores RTS has each loss marked, as usual.
+
+**Opening.** `open` turns RTS on if it sets the speed at once and the port holds nothing received, and otherwise off. If the port is still sending, the speed has to wait, and RTS stays off until one has been set. Whichever call sets it then turns RTS on by the rule for receiving, and needs nothing more from you. Later speed changes leave RTS as it was.
 
 **Sending.** The driver only gives the port bytes in a call that has seen CTS on. Those already in the port still leave, so up to 17 finish after it goes off. `write` still accepts all that fits, and sending resumes by interrupt. A speed change waits for the bytes that CTS is holding up, however long that takes, unless you cancel them.
 
@@ -148,13 +150,14 @@ These hold for buffer sizes of `<16, 16>`, `<100, 37>` and `<256, 256>`. To cove
 **Sending**
 - Every byte that `write` accepts is still held, has been cancelled or has been given to the port, once and in order. `write` accepts all that fits, and nothing while a speed change is waiting.
 - An interrupt gives the port as many bytes as its queue has room for, unless it has to wait for CTS, and no call gives it more. While the driver holds bytes, the interrupt for room in that queue is on, or the one for CTS if it's waiting for that.
-- `cancel_sending` returns exactly how many bytes the driver held, gives the port none of them and keeps none. It leaves the interrupts for room and for CTS off. It doesn't change what's unread, its positions, RTS or the speed that was asked for.
+- `cancel_sending` returns exactly how many bytes the driver held, gives the port none of them and keeps none. It leaves the interrupts for room and for CTS off. It doesn't change what's unread, its positions or the speed that was asked for.
 
 **Flow control**
 - At a reachable speed, `open` fails exactly when the allowance is out of range, and then doesn't touch the port.
-- `open`, `on_interrupt` and `read` turn RTS on and off exactly as described above, and no other call sets it. `is_holding_peer_off()` is true exactly when the driver last set it off.
-- After any call that leaves RTS on, the buffer has more free places than the allowance.
-- A `read` that empties the buffer leaves RTS on, unless it saw more waiting in the port. In that case, the receive interrupt is on.
+- No call turns RTS on before the driver has set a speed. Until it has, a speed change is waiting.
+- `open`, `on_interrupt` and `read` turn RTS on and off exactly as described above. So does a `set_speed` or `cancel_sending` that sets the first speed, and no other call sets it. `is_holding_peer_off()` is true exactly when the driver last set it off.
+- After any call that leaves RTS on, a speed has been set and the buffer has more free places than the allowance.
+- Once a speed has been set, a `read` that empties the buffer leaves RTS on, unless it saw more waiting in the port. In that case, the receive interrupt is on.
 - The port is only given a byte if the same call's latest look at it showed CTS on. The driver waits for CTS exactly when its last try to send found it off, and it still has bytes to send.
 - Without flow control, RTS is never set, and CTS never holds up a byte.
 

@@ -3,6 +3,9 @@
 //
 // The receiver never drops an entry. What doesn't fit in the inbox stays in the port, so the only
 // losses are the port's own overruns, which the port flags where they happen.
+//
+// `has_speed` says whether the driver has set a speed yet. Until it has, the port would misread the
+// peer, which is held off however much room there is.
 
 import ./inbox { Event, Inbox, Received, events_of }
 import ./tuner { Backlog, Batch, Level, Tuner }
@@ -45,7 +48,7 @@ pub fn Receiver.needed_causes(self) -> u8 {
 }
 
 // Returns how many of the entries that `status` counts are still in the port.
-pub fn Receiver.serve(edit self, status: u16) -> Backlog {
+pub fn Receiver.serve(edit self, status: u16, has_speed: Bool) -> Backlog {
   require uart.received_count(status) <= uart.queue_size
   claim @inbox.unread() == (old @inbox).unread() + taken_from_port()
   claim @inbox.position == old @inbox.position
@@ -53,7 +56,7 @@ pub fn Receiver.serve(edit self, status: u16) -> Backlog {
   left_in_port = @take_batch(status)
   mark = @stop_mark else return left_in_port
   if @is_holding_peer_off {
-    @release_peer_if_clear(left_in_port)
+    if has_speed { @release_peer_if_clear(left_in_port) }
   } else if @places_taken() >= mark {
     @set_rts(false)
   }
@@ -137,10 +140,10 @@ pub fn Receiver.restart_tuning(edit self, backlog: Backlog) {
   Uart.write_trigger(@tuner.level)
 }
 
-pub fn Receiver.read(edit self, edit buffer: [u8]) -> Received {
+pub fn Receiver.read(edit self, edit buffer: [u8], has_speed: Bool) -> Received {
   received = @inbox.read(edit buffer)
   ends_pause = @is_paused and @inbox.room() > 0
-  if not ends_pause and not @has_room_to_release_peer() { return received }
+  if not ends_pause and not (has_speed and @has_room_to_release_peer()) { return received }
 
   waiting = uart.received_count(Uart.read_status())
   if ends_pause {
@@ -148,7 +151,7 @@ pub fn Receiver.read(edit self, edit buffer: [u8]) -> Received {
     @backlog = waiting
   }
 
-  @release_peer_if_clear(waiting)
+  if has_speed { @release_peer_if_clear(waiting) }
   received
 }
 
@@ -165,7 +168,7 @@ fn Receiver.has_room_to_release_peer(self) -> Bool {
 
 // Entries that are waiting in the port use up the room that's kept there for a late interrupt, so
 // the peer has to wait for the one that takes them. A silence will bring it, if nothing else does.
-fn Receiver.release_peer_if_clear(edit self, waiting: Backlog) {
+pub fn Receiver.release_peer_if_clear(edit self, waiting: Backlog) {
   if @has_room_to_release_peer() and waiting == 0 { @set_rts(true) }
 }
 

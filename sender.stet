@@ -15,15 +15,16 @@ pub type Sender<n> {
   pub readonly divisor: Divisor? = none,
 
   // The speed to change to, once all that was accepted before it has been sent.
-  pub readonly next_divisor: Divisor? = none,
+  pub readonly next_divisor: Divisor?,
 }
   claim if @is_waiting_for_cts { @obeys_cts and @outbox.size > 0 }
+  claim @divisor is not none or @next_divisor is not none
 
-pub fn Sender.new(parity: Parity, obeys_cts: Bool) -> Sender<n> {
+pub fn Sender.new(first_divisor: Divisor, parity: Parity, obeys_cts: Bool) -> Sender<n> {
   require n > 0
   claim result.unsent() == []
 
-  Sender { outbox: Ring<u8, n>.new(0), parity, obeys_cts }
+  Sender { outbox: Ring<u8, n>.new(0), parity, obeys_cts, next_divisor: first_divisor }
 }
 
 // There's none while a speed change is waiting, since new bytes would go out at the old speed.

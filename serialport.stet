@@ -114,7 +114,7 @@ pub unique type Driver<receive_size, send_size> {
     }
   }
   claim every pub method {
-    if (old self).has_room_for_allowance() { @has_room_for_allowance() }
+    if (old self).is_ready_if_rts_is_on() { @is_ready_if_rts_is_on() }
   }
   claim every pub method {
     @sender.divisor == (last_divisor_written() else old @sender.divisor)
@@ -126,7 +126,8 @@ pub unique type Driver<receive_size, send_size> {
   }
 
 // Takes over the port. Whatever it has already received will be delivered, and whatever it's still
-// sending, as a boot loader may have left it, is finished before the speed is set.
+// sending, as a boot loader may have left it, is finished before the speed is set. With flow
+// control, the peer is held off until then.
 pub fn Driver.open(settings: Settings, baud: u32) -> Driver<receive_size, send_size>
     fails UnreachableSpeed | InvalidAllowance uses Uart {
   // One interrupt can move a whole hardware queue, so an empty buffer has to have room for that.
@@ -159,9 +160,9 @@ pub fn Driver.open(settings: Settings, baud: u32) -> Driver<receive_size, send_s
   claim if fails { Uart.read_status never called }
   claim if succeeds and settings.flow_control is not none {
     last Uart.read_status returned found
-      and result.is_holding_peer_off() == ((found & 0x1f) > 0)
+      and result.is_holding_peer_off() == ((found & 0x1f) > 0 or result.is_changing_speed())
       and last_rts_written() == not result.is_holding_peer_off()
-      and result.has_room_for_allowance()
+      and result.is_ready_if_rts_is_on()
   } else {
     Uart.write_rts never called
   }
@@ -173,16 +174,22 @@ pub fn Driver.open(settings: Settings, baud: u32) -> Driver<receive_size, send_s
   var driver = Driver {
     settings,
     receiver: Receiver<receive_size>.open(settings.highest_level, stop_mark, waiting),
-    sender: Sender<send_size>.new(settings.parity, obeys_cts: settings.flow_control is not none),
+    sender: Sender<send_size>.new(
+      chosen,
+      settings.parity,
+      obeys_cts: settings.flow_control is not none,
+    ),
   }
 
-  driver.sender.request_speed(chosen)
   driver.sender.serve(status)
   driver.causes = driver.needed_causes()
   Uart.write_interrupts(driver.causes)
 
   // This comes last, since the peer may start to send at once.
-  if driver.receiver.stop_mark is not none { driver.receiver.set_rts(waiting == 0) }
+  if driver.receiver.stop_mark is not none {
+    driver.receiver.set_rts(driver.has_set_speed() and waiting == 0)
+  }
+
   driver
 }
 
@@ -243,7 +250,7 @@ pub fn Driver.on_interrupt(edit self) uses Uart {
   claim every Uart.read_status returned found {
     @is_holding_peer_off()
       == if (old self).is_holding_peer_off() {
-        not @is_down_to_half_mark() or (found & 0x1f) > Uart.read_data.calls.size
+        not @may_release_peer() or (found & 0x1f) > Uart.read_data.calls.size
       } else {
         @is_at_stop_mark()
       }
@@ -252,7 +259,7 @@ pub fn Driver.on_interrupt(edit self) uses Uart {
   claim every Uart.read_status returned found { @waits_if_cts_is_off(found) }
 
   status = Uart.read_status()
-  left_in_port = @receiver.serve(status)
+  left_in_port = @receiver.serve(status, @has_set_speed())
   @serve_sender(status, left_in_port)
   @update_causes()
 }
@@ -284,18 +291,18 @@ pub fn Driver.read(edit self, edit buffer: [u8]) -> Received uses Uart {
     Uart.read_status never called
   }
 
-  // Once there's room, the peer only has to wait for entries that this call saw in the port.
-  claim if (old self).is_holding_peer_off() and @is_down_to_half_mark() {
+  // Once there's a speed and room, the peer only has to wait for entries that this call saw.
+  claim if (old self).is_holding_peer_off() and @may_release_peer() {
     last Uart.read_status returned found and @is_holding_peer_off() == ((found & 0x1f) > 0)
   } else {
     Uart.write_rts never called
   }
 
-  claim if @is_holding_peer_off() and @unread() == [] {
+  claim if @is_holding_peer_off() and @has_set_speed() and @unread() == [] {
     last Uart.read_status returned found and (found & 0x1f) > 0 and (@causes & 1) != 0
   }
 
-  received = @receiver.read(edit buffer)
+  received = @receiver.read(edit buffer, @has_set_speed())
   @update_causes()
   received
 }
@@ -337,7 +344,7 @@ pub fn Driver.cancel_sending(edit self) -> Size uses Uart {
 
   claim Uart.read_data never called and @unread() == (old self).unread()
   claim @position() == (old self).position() and @receiver.excused == old @receiver.excused
-  claim Uart.write_rts never called
+  claim @only_released_peer_for_first_speed(old self)
   claim if Uart.write_line.calls.size > 0 {
     @has_fresh_tuning() and @receiver.is_paused == old @receiver.is_paused
   } else {
@@ -377,7 +384,7 @@ pub fn Driver.set_speed(edit self, baud: u32) fails UnreachableSpeed uses Uart {
     identical(@receiver, old @receiver)
   }
 
-  claim Uart.write_rts never called
+  claim @only_released_peer_for_first_speed(old self)
   claim every Uart.read_status returned found { @waits_if_cts_is_off(found) }
 
   @sender.request_speed(divisor_for(@settings, baud))
@@ -524,16 +531,30 @@ spec fn Driver.is_at_stop_mark(self) -> Bool {
   @settings.flow_control is some(flow) and @places_taken() >= receive_size - flow.allowance
 }
 
-spec fn Driver.is_down_to_half_mark(self) -> Bool {
-  @settings.flow_control is some(flow) and 2 * @places_taken() <= receive_size - flow.allowance
+// A speed has been set, and the buffer is down to half the stop mark.
+spec fn Driver.may_release_peer(self) -> Bool {
+  flow = @settings.flow_control else return false
+  @has_set_speed() and 2 * @places_taken() <= receive_size - flow.allowance
+}
+
+// If this call set the first speed, it turned RTS on by the usual rule. Otherwise it left it alone.
+spec fn Driver.only_released_peer_for_first_speed(
+  self,
+  before: Driver<receive_size, send_size>,
+) -> Bool {
+  if not before.has_set_speed() and before.is_holding_peer_off() and @may_release_peer() {
+    last Uart.read_status returned found and @is_holding_peer_off() == ((found & 0x1f) > 0)
+  } else {
+    Uart.write_rts never called
+  }
 }
 
 spec fn Driver.places_taken(self) -> Int { receive_size - @receive_room() }
 
-// The peer is never told that it may send unless the buffer could take more than its allowance.
-spec fn Driver.has_room_for_allowance(self) -> Bool {
+// RTS is only on if a speed has been set, and the buffer could take more than the allowance.
+spec fn Driver.is_ready_if_rts_is_on(self) -> Bool {
   flow = @settings.flow_control else return true
-  @is_holding_peer_off() or @receive_room() > flow.allowance
+  @is_holding_peer_off() or (@has_set_speed() and @receive_room() > flow.allowance)
 }
 
 // The bytes that the port last said were queued (bits 8 to 12), and those that it has been given,
@@ -615,8 +636,14 @@ fn Driver.serve_sender(edit self, status: u16, backlog: Backlog) {
   require uart.unsent_count(status) <= uart.queue_size
 
   was_changing_speed = @is_changing_speed()
+  had_set_speed = @has_set_speed()
   @sender.serve(status)
-  if was_changing_speed and not @is_changing_speed() { @receiver.restart_tuning(backlog) }
+  if was_changing_speed and not @is_changing_speed() {
+    @receiver.restart_tuning(backlog)
+
+    // A peer that's only waiting for the first speed may cause no interrupt that would let it go.
+    if not had_set_speed { @receiver.release_peer_if_clear(backlog) }
+  }
 }
 
 fn Driver.needed_causes(self) -> u8 { @receiver.needed_causes() | @sender.needed_causes() }
