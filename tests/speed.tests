@@ -1,7 +1,7 @@
 import serialport { Driver, Settings, UnreachableSpeed }
 import ../simulator { Departure, Simulator }
 import ../uart { Uart }
-import ./board { Board, counting, flow_settings, settings }
+import ./board { Board, LargeBoard, boot_loaders_port, counting, flow_settings, settings }
 
 fn sent_at(divisor: uart.Divisor, bytes: [u8]) -> List<Departure> {
   bytes.map(byte => Departure { byte, divisor })
@@ -71,6 +71,28 @@ test "a second change replaces one that's waiting, but a refused one doesn't" {
   board.write_all("b")
   board.settle()
   expect board.uart.departures == sent_at(1, "a") + sent_at(6, "b")
+}
+
+test "asking for the speed that's already set calls off a change that's waiting" {
+  var board = LargeBoard.new(flow_settings)
+  expect board.write("abc") == 3
+  board.set_speed(9600)
+  expect board.driver.send_room() == 0
+  board.set_speed(115_200)
+  expect not board.driver.is_changing_speed() and board.driver.send_room() == 253
+  expect board.write("d") == 1
+  board.uart.peer_sets_cts(true)
+  board.settle()
+  expect board.uart.departures == sent_at(1, "abcd") and board.uart.divisor == 1
+}
+
+test "until the driver has set a speed, every request is a change" {
+  var board = Board.with_port(boot_loaders_port(16))
+  divisor = each(uart.Divisor(1), 12)
+  board.set_speed(115_200 / u32(divisor))
+  expect board.driver.is_changing_speed() and board.write("a") == 0
+  board.run(160)
+  expect not board.driver.is_changing_speed() and board.uart.divisor == divisor
 }
 
 test "after cancelling, a new speed still waits for the bytes in the port" {

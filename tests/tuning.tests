@@ -1,6 +1,6 @@
 import ../simulator { Simulator }
 import ../uart { Uart }
-import ./board { Board, counting }
+import ./board { Board, LargeBoard, counting }
 
 fn board_at_top_level() -> Board {
   var board = Board.new()
@@ -201,4 +201,20 @@ test "the level is kept while a new speed is waiting, and delays are forgotten o
   board.settle()
   board.receive_burst(counting(200))
   expect board.uart.trigger_level == 14
+}
+
+test "asking for the speed that's already set keeps the level and the remembered delay" {
+  var board = LargeBoard.new()
+  board.uart.peer_sends(counting(2000))
+  board.serve_one_late(80)
+  board.keep_up(1000)
+  expect board.uart.trigger_level == 6
+
+  board.set_speed(115_200)
+  board.set_speed(115_000)
+  board.keep_up(2000)
+  expect board.uart.trigger_level == 6 and Uart.write_line.calls.size == 1
+  board.serve_one_late(80)
+  board.settle()
+  expect board.bytes_read() == counting(2000) and board.faults() == []
 }
