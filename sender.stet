@@ -18,7 +18,9 @@ pub type Sender<n> {
   pub readonly next_divisor: Divisor?,
 }
   claim if @is_waiting_for_cts { @obeys_cts and @outbox.size > 0 }
-  claim @divisor is not none or @next_divisor is not none
+
+  // A change is always to another speed, and one is waiting until the first has been set.
+  claim @next_divisor != @divisor
 
 pub fn Sender.new(first_divisor: Divisor, parity: Parity, obeys_cts: Bool) -> Sender<n> {
   require n > 0

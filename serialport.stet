@@ -95,6 +95,9 @@ pub unique type Driver<receive_size, send_size> {
     before Uart.write_line(_, parity) { parity == old @settings.parity }
   }
   claim every pub method {
+    before Uart.write_line(chosen, _) { chosen != old @sender.divisor }
+  }
+  claim every pub method {
     before Uart.write_trigger(level) { level <= old @settings.highest_level }
   }
   claim every pub method {

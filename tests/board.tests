@@ -97,6 +97,11 @@ pub fn SizedBoard.set_speed(edit self, baud: u32) {
   with Uart = edit @uart { @driver.set_speed(baud) }
 }
 
+// Asks for a speed that the port doesn't have.
+pub fn SizedBoard.change_speed(edit self) {
+  @set_speed(if @uart.divisor == 1 { 9600 } else { 115_200 })
+}
+
 // Runs for a time, with an application that reads everything after each interrupt.
 pub fn SizedBoard.keep_up(edit self, bits: Size) {
   for _ in 0..bits {

@@ -45,7 +45,7 @@ fn checked_run<n>(
       3 => board.uart.peer_pauses(rng.below(120))
       4 => _ = board.write(counting(rng.below(40)))
       5 => board.uart.peer_sets_cts(not board.uart.is_cts_on)
-      6 => if rng.below(4) == 0 { board.set_speed(115_200) }
+      6 => if rng.below(4) == 0 { board.change_speed() }
       7 => board.latency = longest_delay
       8 => board.latency = rng.below(longest_delay + 1)
       9 => board.latency = 0

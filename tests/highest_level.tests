@@ -110,7 +110,7 @@ test "no delay within 14 less the highest level loses anything, however sudden i
       0..=2 => board.uart.peer_sends(counting(rng.below(150)))
       3 => board.uart.peer_pauses(rng.below(120))
       4 => _ = board.write(counting(rng.below(40)))
-      5 => if rng.below(4) == 0 { board.set_speed(115_200) }
+      5 => if rng.below(4) == 0 { board.change_speed() }
       6 => board.latency = longest_delay
       7 => board.latency = rng.below(longest_delay + 1)
       else => board.latency = 0

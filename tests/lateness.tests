@@ -37,7 +37,7 @@ test "however a stream is read, the level leaves room for each delay to happen a
   for _ in 0..3000 {
     if rng.below(300) == 0 { latency = rng.below(170) }
     if rng.below(10 * record_size) == 0 { _ = board.read(record_size) }
-    if rng.below(2000) == 0 { board.set_speed(115_200) }
+    if rng.below(2000) == 0 { board.change_speed() }
     board.tick_and_check(latency)
   }
 }

@@ -64,7 +64,13 @@ fn take_step(edit board: Board, edit promised: Promised, step: Step) {
       expect board.driver.is_changing_speed() or board.driver.send_room() == buffer_size
     }
     :set_speed(speed) => {
+      is_change = speed.divisor != board.uart.divisor
+      level = board.uart.trigger_level
       board.set_speed(speed.baud)
+      if not is_change {
+        expect not board.driver.is_changing_speed() and board.uart.trigger_level == level
+      }
+
       promised.divisor = speed.divisor
     }
   }
