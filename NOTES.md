@@ -33,6 +33,7 @@ None.
 - A speed change waits, and the call doesn't block. Only bytes being sent hold it up, and the port finishes an arriving byte at the speed at which it began.
 - `open` keeps what the port has already received, and waits for what it's still sending just as `set_speed` does. Until a change happens, bytes are received at the old speed.
 - A second `set_speed` replaces one that's still waiting.
+- A request whose divisor is the one that the driver last set isn't a speed change. It succeeds, calls off a change that's waiting, doesn't hold up writing, and keeps the trigger level and the remembered delay. Until the driver has first set a speed, every request is a change.
 - If two divisors are equally close, the faster is used.
 - The highest level is chosen by `open`, and doesn't change. It's from 1 to 14, and is 14 by default. Any other value is refused, and never changed to one in range.
 - The trigger level is from 1 to the highest level. It starts at 1, and starts again there after each speed change.

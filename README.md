@@ -46,7 +46,7 @@ fn main() {
 | `read(edit buffer)` | Returns what comes next: a run of intact `:bytes`, one `:fault`, or `:nothing`. With an empty buffer it returns `:bytes(0)` for as long as an intact byte is next, so don't loop on one. |
 | `write(bytes)` | Accepts as many bytes as fit, and returns how many. |
 | `cancel_sending()` | Throws away the accepted bytes that the port hasn't been given, and returns how many. Up to 17 may still finish after it. |
-| `set_speed(baud)` | Changes speed once the bytes already accepted have left the wire. Until then `write` accepts none. Like `open`, it fails with `UnreachableSpeed` if no divisor is within tolerance. |
+| `set_speed(baud)` | Changes speed once the bytes already accepted have left the wire. Until then `write` accepts none. Like `open`, it fails with `UnreachableSpeed` if no divisor is within tolerance. Asking for a speed whose divisor the driver last set isn't a change: it calls off one that's waiting, and keeps the trigger level and the remembered delay. Until it has first set a speed, every request is a change. |
 | `position()`, `send_room()`, `is_changing_speed()`, `trigger_level()` | Report the driver's state. |
 | `is_holding_peer_off()` | Says whether the driver has RTS off, to make the peer wait. |
 | `is_waiting_for_cts()` | Says whether it has stopped sending for want of CTS: it holds bytes, and CTS was off when it last tried to give them to the port. |
@@ -163,6 +163,7 @@ These hold for buffer sizes of `<16, 16>`, `<100, 37>` and `<256, 256>`. To cove
 
 **The speed**
 - A speed is refused exactly when no divisor matches it within the tolerance that was given to `open`. A refusal leaves the driver, and the port's speed, trigger level and interrupts, as they were. Otherwise the closest divisor, or the faster of two, is the one that's set or waiting to be. It's set with the parity that was given to `open`.
+- The speed is never set to the divisor that the driver last set. A request for that one leaves no change waiting, and the trigger level and the remembered delay as they were.
 - The speed is only set when the driver has no bytes to send, the port has said that its queue and the wire are empty, and it has been given nothing since.
 - A waiting change is made by the first call of `open`, `set_speed`, `cancel_sending` or `on_interrupt` that finds nothing left to send. Until then, an interrupt is on for whatever it's waiting for.
 

@@ -43,7 +43,10 @@ pub fn Sender.needed_causes(self) -> u8 {
   if @next_divisor is none { 0 } else { uart.on_send_done }
 }
 
-pub fn Sender.request_speed(edit self, divisor: Divisor) { @next_divisor = divisor }
+// Asking for the speed that's already set calls off any change.
+pub fn Sender.request_speed(edit self, divisor: Divisor) {
+  @next_divisor = if @divisor == divisor { none } else { divisor }
+}
 
 pub fn Sender.write(edit self, bytes: [u8]) -> Size {
   claim result == min(bytes.size, (old self).room())

@@ -202,7 +202,7 @@ pub fn Driver.on_interrupt(edit self) uses Uart {
   claim @unread() == (old self).unread() + taken_from_port()
   claim @position() == (old self).position()
   claim given_to_port() + @unsent() == (old self).unsent()
-  claim @requested_divisor() == old @sender.next_divisor
+  claim @requested_divisor() == (old self).requested_divisor()
   claim before Uart.write_line(chosen, _) {
     is_wire_idle() and (old self).unsent() == [] and chosen == old @sender.next_divisor
   }
@@ -341,7 +341,7 @@ pub fn Driver.cancel_sending(edit self) -> Size uses Uart {
   // Nor is there an interrupt for room to send (bit 1) or for CTS (bit 3).
   claim not @is_waiting_for_cts() and (@causes & (2 | 8)) == 0
 
-  claim @requested_divisor() == old @sender.next_divisor
+  claim @requested_divisor() == (old self).requested_divisor()
   claim before Uart.write_line(chosen, _) { is_wire_idle() and chosen == old @sender.next_divisor }
   claim if (old self).is_changing_speed() { @changed_speed_if_idle([]) }
 
@@ -368,12 +368,20 @@ pub fn Driver.cancel_sending(edit self) -> Size uses Uart {
 
 // Changes to the closest speed that the clock allows. Bytes that have already been accepted are
 // sent at the old speed first, and `write` accepts no more until they have been. If an earlier
-// change is still waiting, this one replaces it.
+// change is still waiting, this one replaces it. Asking for the speed that the driver last set
+// isn't a change, and just calls off one that's waiting.
 pub fn Driver.set_speed(edit self, baud: u32) fails UnreachableSpeed uses Uart {
   claim fails == not is_reachable(@settings, baud)
   claim if fails { identical(self, old self) and wrote_no_settings() }
   claim if succeeds { is_best(@settings, baud, @requested_divisor()) }
-  claim if succeeds { @changed_speed_if_idle((old self).unsent()) }
+  claim if succeeds {
+    if @requested_divisor() == old @sender.divisor {
+      not @is_changing_speed() and Uart.write_line never called
+    } else {
+      @changed_speed_if_idle((old self).unsent())
+    }
+  }
+
   claim before Uart.write_line(chosen, _) {
     is_wire_idle() and (old self).unsent() == [] and is_best(old @settings, baud, chosen)
   }
@@ -580,10 +588,8 @@ spec fn Driver.changed_speed_if_idle(self, held: [u8]) -> Bool {
     and Uart.write_line.calls.size == if @is_changing_speed() { 0 } else { 1 }
 }
 
-// The divisor that's waiting to be set, or else the one that this call has set.
-spec fn Driver.requested_divisor(self) -> Divisor? {
-  @sender.next_divisor else last_divisor_written()
-}
+// The divisor that's waiting to be set, or else the one that was last set.
+spec fn Driver.requested_divisor(self) -> Divisor? { @sender.next_divisor else @sender.divisor }
 
 spec fn wrote_no_settings() -> Bool {
   Uart.write_line never called
