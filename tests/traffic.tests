@@ -25,6 +25,7 @@ type Step =
   | read(u8)
   | write(u8)
   | cancel_sending
+  | ask_if_finished
   | set_speed(Speed)
 
 // What the application has been promised.
@@ -62,6 +63,10 @@ fn take_step(edit board: Board, edit promised: Promised, step: Step) {
       expect promised.departures.size - board.uart.departures.size <= 17
       expect not board.driver.is_waiting_for_cts()
       expect board.driver.is_changing_speed() or board.driver.send_room() == buffer_size
+    }
+    :ask_if_finished => {
+      has_finished = board.has_finished_sending()
+      expect has_finished == (board.uart.departures == promised.departures)
     }
     :set_speed(speed) => {
       is_change = speed.divisor != board.uart.divisor
@@ -128,7 +133,7 @@ test "so it does with flow control, whether or not the peer obeys RTS" (
 
 fn random_step(edit rng: random.Rng) -> Step {
   byte = u8(rng.below(256))
-  match rng.below(20) {
+  match rng.below(22) {
     0 | 1 => :peer_sends(byte)
     2 => :peer_sends_frame(:bad_parity(byte))
     3 => :peer_sends_frame(if byte < 128 { :line_break } else { :bad_stop_bit(byte) })
@@ -138,6 +143,7 @@ fn random_step(edit rng: random.Rng) -> Step {
     7 => :spurious_interrupt
     8 => if byte < 48 { :set_speed(Speed.all[byte % 3]) } else { :write(byte) }
     9..=12 => :run(byte)
+    13 | 14 => :ask_if_finished
     else => :read(byte)
   }
 }
