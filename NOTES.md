@@ -23,6 +23,7 @@ None.
 17. Cancelling's count is exact: that many of the last bytes accepted are dropped, and all the others leave.
 18. A program that uses the package as README.md says can be released.
 19. With flow control, the driver never tells the peer to send before it has set a speed.
+20. If the driver says that sending has finished, every byte that it accepted has left the wire, or was cancelled.
 
 ## Other rules
 - Rules 12 and 13 don't cover what the port gathered before `open`, which takes up the room that's left for a delay. Any loss is marked, and calling `on_interrupt` straight after `open` frees that room.

@@ -46,6 +46,7 @@ fn main() {
 | `read(edit buffer)` | Returns what comes next: a run of intact `:bytes`, one `:fault`, or `:nothing`. With an empty buffer it returns `:bytes(0)` for as long as an intact byte is next, so don't loop on one. |
 | `write(bytes)` | Accepts as many bytes as fit, and returns how many. |
 | `cancel_sending()` | Throws away the accepted bytes that the port hasn't been given, and returns how many. Up to 17 may still finish after it. |
+| `has_finished_sending()` | Says whether the driver holds no bytes to send, the port's send queue is empty and no byte is leaving the wire. That includes bytes that the port had before `open`. Ask before you sleep or reset. It can't fail, doesn't wait and changes nothing. No interrupt marks the moment, so keep asking, and let interrupts be served in between. |
 | `set_speed(baud)` | Changes speed once the bytes already accepted have left the wire. Until then `write` accepts none. Like `open`, it fails with `UnreachableSpeed` if no divisor is within tolerance. Asking for a speed whose divisor the driver last set isn't a change: it calls off one that's waiting, and keeps the trigger level and the remembered delay. Until it has first set a speed, every request is a change. |
 | `position()`, `send_room()`, `is_changing_speed()`, `trigger_level()` | Report the driver's state. |
 | `is_holding_peer_off()` | Says whether the driver has RTS off, to make the peer wait. |
@@ -151,6 +152,7 @@ These hold for buffer sizes of `<16, 16>`, `<100, 37>` and `<256, 256>`. To cove
 - Every byte that `write` accepts is still held, has been cancelled or has been given to the port, once and in order. `write` accepts all that fits, and nothing while a speed change is waiting.
 - An interrupt gives the port as many bytes as its queue has room for, unless it has to wait for CTS, and no call gives it more. While the driver holds bytes, the interrupt for room in that queue is on, or the one for CTS if it's waiting for that.
 - `cancel_sending` returns exactly how many bytes the driver held, gives the port none of them and keeps none. It leaves the interrupts for room and for CTS off. It doesn't change what's unread, its positions or the speed that was asked for.
+- `has_finished_sending()` is true exactly when the driver holds no bytes, and the port says in that call that its queue and the wire are empty. It only reads the status.
 
 **Flow control**
 - At a reachable speed, `open` fails exactly when the allowance is out of range, and then doesn't touch the port.
@@ -187,6 +189,7 @@ Each is about one call, and the registers that it reads and writes. They assume 
 The tests run the driver on the simulator, with generated traffic, late interrupts, slow readers and stalls between register accesses, and compare what it reports with what happened on the wires. They also compare the trigger level with a plain model of its rules, and with how late each interrupt really was. Only they show that:
 - On a port that follows its data sheet, the calls add up: every byte is delivered or sent in the end, at the right speed, unless it's cancelled.
 - On the wire, just the bytes that `cancel_sending` counted are missing, and no more than 17 earlier ones finish after it.
+- `has_finished_sending()` is true exactly when every byte that was accepted has left the wire or been cancelled.
 - An overrun's mark is where bytes were really lost. With prompt interrupts, a byte is lost only when both the driver's buffer and the port's are full.
 - The delay that's seen matches the real one, where bytes arrive to show it.
 - A caller that keeps up loses nothing if no interrupt is more bytes late than 14 less `highest_level`.

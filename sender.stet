@@ -34,6 +34,10 @@ pub fn Sender.room(self) -> Size {
   if @next_divisor is none { @outbox.room() } else { 0 }
 }
 
+pub fn Sender.has_finished(self) -> Bool {
+  @outbox.size == 0 and uart.is_done_sending(Uart.read_status())
+}
+
 // The interrupts that the sender is waiting for.
 pub fn Sender.needed_causes(self) -> u8 {
   if @outbox.size > 0 {

@@ -404,6 +404,16 @@ pub fn Driver.set_speed(edit self, baud: u32) fails UnreachableSpeed uses Uart {
   @update_causes()
 }
 
+// The driver holds no bytes to send, the port's queue is empty and no byte is leaving the wire. So
+// it's safe to sleep or reset. That covers bytes that the port had before `open`.
+pub fn Driver.has_finished_sending(self) -> Bool uses Uart {
+  claim result == (@unsent() == [] and is_wire_idle())
+  claim if @unsent() == [] { Uart.read_status called }
+  claim never uses Uart except [Uart.read_status]
+
+  @sender.has_finished()
+}
+
 pub fn Driver.is_changing_speed(self) -> Bool { @sender.next_divisor is not none }
 
 // The driver has turned RTS off, to make the peer wait.

@@ -117,7 +117,7 @@ fn use_every_call<receive_size, send_size>(settings: Settings, baud: u32, edit b
     _ = driver.cancel_sending()
     driver.set_speed(baud) catch _ {}
     _ = (driver.position(), driver.send_room(), driver.trigger_level(), driver.is_changing_speed())
-    _ = (driver.is_holding_peer_off(), driver.is_waiting_for_cts())
+    _ = (driver.is_holding_peer_off(), driver.is_waiting_for_cts(), driver.has_finished_sending())
   }
 }
 END

@@ -93,9 +93,8 @@ pub fn SizedBoard.cancel_sending(edit self) -> Size {
   with Uart = edit @uart { @driver.cancel_sending() }
 }
 
-// This is the nearest that the driver's calls come to saying so.
 pub fn SizedBoard.has_finished_sending(edit self) -> Bool {
-  @driver.send_room() == n and not @driver.is_changing_speed()
+  with Uart = edit @uart { @driver.has_finished_sending() }
 }
 
 pub fn SizedBoard.set_speed(edit self, baud: u32) {
