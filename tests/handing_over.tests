@@ -1,8 +1,10 @@
 // The caller opens the port again, to change its settings.
 
-import serialport { Driver, Settings }
+import random
+import serialport { Driver, FlowControl, Level, Settings }
+import ../simulator { Simulator }
 import ../uart { Uart }
-import ./board { LargeBoard, SizedBoard, counting, settings }
+import ./board { Board, LargeBoard, SizedBoard, buffer_size, counting, settings }
 
 const even_parity = Settings { ..settings, parity: :even }
 
@@ -11,7 +13,10 @@ fn SizedBoard.open_again(edit self, chosen: Settings) {
 }
 
 // README.md gives no other way.
-fn SizedBoard.hand_over(edit self, chosen: Settings) { @open_again(chosen) }
+fn SizedBoard.hand_over(edit self, chosen: Settings, masked_bits: Size = 0) {
+  @uart.advance(masked_bits)
+  @open_again(chosen)
+}
 
 // The caller has written 200 bytes, and has read none of the peer's 100.
 fn busy_board() -> LargeBoard {
@@ -37,4 +42,49 @@ test "handing over drops nothing" {
   board.settle()
   expect board.bytes_sent() == counting(200) and board.uart.parity == :even
   expect board.bytes_read() == counting(100) and board.faults() == []
+}
+
+test "whatever is under way, handing over drops nothing and doesn't leave the peer stopped" (
+  seed: u64,
+  highest_level: Level,
+) {
+  var rng = random.new(seed), port = Simulator.new(), written = List<u8>(), frames = 0
+  allowance = 1 + rng.below(buffer_size - 1)
+  plain = Settings { ..settings, highest_level }
+  with_flow = Settings { ..plain, flow_control: FlowControl { allowance } }
+  first = each(plain, with_flow)
+  second = Settings { ..each(plain, with_flow), parity: :even }
+
+  // A driver without flow control leaves this on, so that the peer can send.
+  with Uart = edit port { Uart.write_rts(true) }
+  port.peer_obeys_rts(allowance)
+  var board = Board.with_port(port, first)
+
+  // The time for which the interrupt is masked counts towards its delay.
+  longest_delay = (14 - highest_level) * 10
+  board.latency = rng.below(longest_delay + 1)
+  for _ in 0..=rng.below(5) {
+    for byte in counting(rng.below(100)) {
+      board.uart.peer_sends_frame(if byte % 20 == 7 { :bad_parity(byte) } else { :byte(byte) })
+      frames += 1
+    }
+
+    board.uart.peer_sets_cts(rng.below(2) == 0)
+    message = counting(rng.below(40))
+    written.extend(message[..board.write(message)])
+    if rng.below(4) == 0 { board.change_speed() }
+
+    // Without flow control, the reader can only fall behind by as much as its buffer holds.
+    board.keep_up(1 + rng.below(100))
+    board.run(rng.below(if first.flow_control is none { 150 } else { 800 }))
+  }
+
+  board.uart.peer_sets_cts(true)
+  board.hand_over(second, masked_bits: longest_delay - board.latency)
+  board.settle()
+  expect board.bytes_sent() == written and board.uart.parity == :even
+  expect board.uart.arrivals.size == frames and board.reports.size == frames
+  expect board.uart.arrivals.all(arrival => not arrival.was_lost)
+  expect board.reports.map(report => report.event)
+    == board.expected_reports().map(report => report.event)
 }
