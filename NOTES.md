@@ -26,6 +26,7 @@ None.
 20. If the driver says that sending has finished, every byte that it accepted has left the wire, or was cancelled.
 
 ## Other rules
+- The rules above are about one driver. Opening again drops what the old one held, unless I follow README.md's steps for handing over.
 - Rules 12 and 13 don't cover what the port gathered before `open`, which takes up the room that's left for a delay. Any loss is marked, and calling `on_interrupt` straight after `open` frees that room.
 - A frame has eight data bits and one stop bit. The parity is chosen by `open`, and doesn't change.
 - Framing errors are reported as line errors. A byte with both a framing error and a parity error is reported once, as a framing error.

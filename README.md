@@ -41,7 +41,7 @@ fn main() {
 
 | Call | What it does |
 |-|-|
-| `Driver<receive_size, send_size>.open(settings, baud)` | Takes over the port, with buffers of those sizes (16 or more). The settings are `clock_hz`, `parity` (none by default), `tolerance`, in hundredths of a percent (200 by default), `highest_level`, which caps the trigger level (from 1 to 14, and 14 by default), and `flow_control` (none by default). |
+| `Driver<receive_size, send_size>.open(settings, baud)` | Takes over the port, with buffers of those sizes (16 or more). The settings are `clock_hz`, `parity` (none by default), `tolerance`, in hundredths of a percent (200 by default), `highest_level`, which caps the trigger level (from 1 to 14, and 14 by default), and `flow_control` (none by default). If another driver has the port, follow [Opening again](#opening-again). |
 | `on_interrupt()` | Serves the port. Call it from the interrupt handler. |
 | `read(edit buffer)` | Returns what comes next: a run of intact `:bytes`, one `:fault`, or `:nothing`. With an empty buffer it returns `:bytes(0)` for as long as an intact byte is next, so don't loop on one. |
 | `write(bytes)` | Accepts as many bytes as fit, and returns how many. |
@@ -116,6 +116,23 @@ You then lose nothing however slowly you read, if the peer keeps within your all
 **Sending.** The driver only gives the port bytes in a call that has seen CTS on. Those already in the port still leave, so up to 17 finish after it goes off. `write` still accepts all that fits, and sending resumes by interrupt. A speed change waits for the bytes that CTS is holding up, however long that takes, unless you cancel them.
 
 In the simulator, `peer_sets_cts(is_on)` sets CTS, which starts off, and `peer_obeys_rts(after_frames)` has the peer stop for RTS.
+
+## Opening again
+The settings only change by opening the port again, and **a new driver knows nothing of what the old one held.**
+
+- **Dropped, with no fault or count:** the bytes that the old driver had accepted and not given to the port, the bytes and faults that it had taken from the port and you hadn't read, and a speed change that was waiting.
+- **Started afresh:** positions count from 0, the trigger level is 1, and no delay is remembered. The speed and the settings are those that you give to `open`.
+- **Kept:** what's in the port. The new driver delivers what has been received there. It lets what's queued there leave at the old speed and parity, and `write` accepts nothing until it has. Without flow control it never touches RTS, so a peer that the old driver was holding off stays stopped.
+
+To hand over with nothing dropped:
+
+1. Stop writing.
+2. Mask the port's interrupt, and `read` until it returns `:nothing`.
+3. If `has_finished_sending()` is false or `is_holding_peer_off()` is true, unmask the interrupt, let it be served, and go back to step 2. This waits for as long as CTS holds your bytes up, unless you cancel them.
+4. With the interrupt still masked, `open` the new driver in place of the old one. If that fails, the port is untouched and the old driver still works.
+5. Call the new driver's `on_interrupt`, and unmask the interrupt.
+
+The peer may keep sending throughout. The port only holds sixteen bytes, so count the time for which the interrupt is masked as a delay when you work out the old driver's `highest_level`. Agree with the peer on when a new parity or speed begins, since a real port misreads frames that don't match it.
 
 ## The demo
 `stet run demo/main.stet` sends a simulated board several kinds of traffic:
@@ -195,6 +212,7 @@ The tests run the driver on the simulator, with generated traffic, late interrup
 - A caller that keeps up loses nothing if no interrupt is more bytes late than 14 less `highest_level`.
 - With flow control, nor does one that reads slowly, if the peer keeps within the allowance. No more than 17 bytes finish while CTS stays off, and the line never sticks in either direction.
 - Time for which the peer is held off isn't taken for a delay.
+- The steps for handing over drop nothing and don't leave the peer stopped, with or without flow control on either side.
 - The trigger level settles on the length of bursts, and a stream takes one interrupt for every `highest_level` bytes.
 - The defaults are a tolerance of 2%, no parity, a highest level of 14, no flow control and an allowance of 17.
 

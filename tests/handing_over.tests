@@ -4,7 +4,7 @@ import random
 import serialport { Driver, FlowControl, Level, Settings }
 import ../simulator { Simulator }
 import ../uart { Uart }
-import ./board { Board, LargeBoard, SizedBoard, buffer_size, counting, settings }
+import ./board { Board, LargeBoard, SizedBoard, buffer_size, counting, flow_settings, settings }
 
 const even_parity = Settings { ..settings, parity: :even }
 
@@ -12,10 +12,17 @@ fn SizedBoard.open_again(edit self, chosen: Settings) {
   @driver = with Uart = edit @uart { Driver<n, n>.open(chosen, 115_200) }
 }
 
-// README.md gives no other way.
+// README.md's steps. Only `run` serves interrupts, so they're masked for all the rest.
 fn SizedBoard.hand_over(edit self, chosen: Settings, masked_bits: Size = 0) {
+  loop {
+    while @read(n) {}
+    if @has_finished_sending() and not @driver.is_holding_peer_off() { break }
+    @run(1)
+  }
+
   @uart.advance(masked_bits)
   @open_again(chosen)
+  @interrupt()
 }
 
 // The caller has written 200 bytes, and has read none of the peer's 100.
@@ -42,6 +49,17 @@ test "handing over drops nothing" {
   board.settle()
   expect board.bytes_sent() == counting(200) and board.uart.parity == :even
   expect board.bytes_read() == counting(100) and board.faults() == []
+}
+
+test "a peer that was held off isn't left stopped by a new driver that has no flow control" {
+  var board = LargeBoard.new(flow_settings)
+  board.uart.peer_obeys_rts(17)
+  board.uart.peer_sends(counting(1000))
+  board.run(10_000)
+  expect board.driver.is_holding_peer_off()
+  board.hand_over(settings)
+  board.settle()
+  expect board.bytes_read() == counting(1000) and board.faults() == []
 }
 
 test "whatever is under way, handing over drops nothing and doesn't leave the peer stopped" (
