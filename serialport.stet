@@ -124,7 +124,7 @@ pub unique type Driver<receive_size, send_size> {
   }
   claim every pub method {
     before Uart.write_rts(is_on) {
-      if is_on { (old self).has_set_speed() or Uart.write_line called }
+      if is_on { old @sender.divisor is not none or Uart.write_line called }
     }
   }
 
@@ -301,7 +301,7 @@ pub fn Driver.read(edit self, edit buffer: [u8]) -> Received uses Uart {
     Uart.write_rts never called
   }
 
-  claim if @is_holding_peer_off() and @has_set_speed() and @unread() == [] {
+  claim if @is_holding_peer_off() and @sender.divisor is not none and @unread() == [] {
     last Uart.read_status returned found and (found & 0x1f) > 0 and (@causes & 1) != 0
   }
 
@@ -555,7 +555,7 @@ spec fn Driver.is_at_stop_mark(self) -> Bool {
 // A speed has been set, and the buffer is down to half the stop mark.
 spec fn Driver.may_release_peer(self) -> Bool {
   flow = @settings.flow_control else return false
-  @has_set_speed() and 2 * @places_taken() <= receive_size - flow.allowance
+  @sender.divisor is not none and 2 * @places_taken() <= receive_size - flow.allowance
 }
 
 // If this call set the first speed, it turned RTS on by the usual rule. Otherwise it left it alone.
@@ -563,7 +563,7 @@ spec fn Driver.only_released_peer_for_first_speed(
   self,
   before: Driver<receive_size, send_size>,
 ) -> Bool {
-  if not before.has_set_speed() and before.is_holding_peer_off() and @may_release_peer() {
+  if before.sender.divisor is none and before.is_holding_peer_off() and @may_release_peer() {
     last Uart.read_status returned found and @is_holding_peer_off() == ((found & 0x1f) > 0)
   } else {
     Uart.write_rts never called
@@ -575,7 +575,7 @@ spec fn Driver.places_taken(self) -> Int { receive_size - @receive_room() }
 // RTS is only on if a speed has been set, and the buffer could take more than the allowance.
 spec fn Driver.is_ready_if_rts_is_on(self) -> Bool {
   flow = @settings.flow_control else return true
-  @is_holding_peer_off() or (@has_set_speed() and @receive_room() > flow.allowance)
+  @is_holding_peer_off() or (@sender.divisor is not none and @receive_room() > flow.allowance)
 }
 
 // The bytes that the port last said were queued (bits 8 to 12), and those that it has been given,
