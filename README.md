@@ -216,7 +216,7 @@ The tests run the driver on the simulator, with generated traffic, late interrup
 - The trigger level settles on the length of bursts, and a stream takes one interrupt for every `highest_level` bytes.
 - The defaults are a tolerance of 2%, no parity, a highest level of 14, no flow control and an allowance of 17.
 
-That a program which adds the package can be released is only tested too. test/importers.sh releases the first example above, and freestanding libraries that make every call, with buffers from 16 to 65,536.
+That a program which adds the package can be released is only tested too. test/importers.sh releases the first example above, and a freestanding library on a board of its own. slow/importers.sh, which you run by hand, adds every call, flow control and buffers from 16 to 1,048,576.
 
 ## What's checked at run time
 The driver's indexes and arithmetic are proved not to panic, short of receiving 2^63 bytes. It checks at run time that both buffer sizes are at least 16, and that the status register never counts more than sixteen bytes in a queue. It panics otherwise.

@@ -1,6 +1,7 @@
 #!/bin/sh
 # Programs that add the package as README.md says can be released. Their releases prove the driver's
 # guards again, for their own buffer sizes and boards, so a release of this project can't show that.
+# The releases that would take this past a minute are left to slow/importers.sh.
 set -eu
 
 project=$PWD
@@ -15,15 +16,6 @@ fail() {
 quietly() {
   report=$("$@" 2>&1) || fail "$* failed: $report"
 }
-
-# A guard that only follows from the claims is proved in this project, but an importer's release may
-# not manage it. So each has to follow from the types and the code around it.
-check_guards() {
-  quietly stet check -v "$1"
-  if echo "$report" | grep 'left to the prover of claims' >&2; then fail "those need claims"; fi
-}
-
-check_guards serialport.stet
 
 # The package is added from a copy, since other scripts write to this folder while this one runs.
 mkdir "$scratch/serialport"
@@ -45,7 +37,6 @@ parity_error(63) at 2" ] || fail "with buffers of $1, the example printed: $prin
 }
 
 release_example '256, 256'
-release_example '64, 48'
 
 # Firmware for C, on a board whose registers are only known at run time.
 cat > src/board.stet <<'END'
@@ -122,5 +113,9 @@ fn use_every_call<receive_size, send_size>(settings: Settings, baud: u32, edit b
 }
 END
 
-check_guards src/every_call.stet
-quietly stet release src/every_call.stet --lib c --freestanding -o out/every_call
+"$project/test/guards.sh" src/every_call.stet
+
+if [ "${1:-}" = --all ]; then
+  quietly stet release src/every_call.stet --lib c --freestanding -o out/every_call
+  for sizes in '64, 48' '16, 16' '1_048_576, 4096'; do release_example "$sizes"; done
+fi
