@@ -10,7 +10,7 @@ None.
 4. The speed never changes while a byte is still leaving the wire.
 5. Every byte that the driver accepts from me is sent once, in order, at the speed that I had asked for when I wrote it. One that I cancel no longer counts as accepted.
 6. After a late interrupt, the trigger level leaves room for that delay to happen again, until it has faded.
-7. I'm not interrupted for every byte of a stream that I keep up with, unless I chose a highest level of 1, and the last bytes of a message are never left stuck in the port.
+7. I'm not interrupted for every byte of a stream that I keep up with, unless I chose a highest level of 1. But after an overrun, or a delay of 13 bytes or more, each byte interrupts until that starts to fade. The last bytes of a message are never left stuck in the port.
 8. The driver never leaves bytes to be lost in the port while its buffer has room for them.
 9. A speed change that's waiting is made once the wire is idle, and CTS is holding up none of my bytes.
 10. A full buffer doesn't keep the processor in the handler.
