@@ -1,7 +1,7 @@
 // A board for the tests: a driver, a simulated port, and a processor that may be slow to respond.
 
 import serialport { Driver, Event, FlowControl, Settings }
-import ../simulator { Simulator }
+import ../simulator { Departure, Simulator }
 import ../uart { Uart }
 
 pub const settings = Settings { clock_hz: 1_843_200 }
@@ -197,3 +197,7 @@ pub fn boot_loaders_port(unsent: Size, divisor: uart.Divisor = 12) -> Simulator 
 
 // 0, 1, 2 and so on, so that a byte that's out of place is noticed.
 pub fn counting(size: Size) -> List<u8> { List.filled_by(size, at => u8.wrap(at)) }
+
+pub fn sent_at(divisor: uart.Divisor, bytes: [u8]) -> List<Departure> {
+  bytes.map(byte => Departure { byte, divisor })
+}

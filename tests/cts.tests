@@ -1,7 +1,6 @@
 // With flow control, the driver waits for a peer that's behind.
 
-import ../simulator { Departure }
-import ./board { Board, LargeBoard, SizedBoard, counting, flow_settings }
+import ./board { Board, LargeBoard, SizedBoard, counting, flow_settings, sent_at }
 
 test "bytes wait for CTS with no interrupts, and receiving carries on" {
   var board = LargeBoard.new(flow_settings)
@@ -79,7 +78,7 @@ test "a new speed waits for the bytes that CTS is holding up" {
 
   board.uart.peer_sets_cts(true)
   board.run(1000)
-  expect board.uart.departures == counting(100).map(byte => Departure { byte, divisor: 1 })
+  expect board.uart.departures == sent_at(1, counting(100))
   expect not board.driver.is_changing_speed() and board.uart.divisor == 12
 }
 

@@ -1,11 +1,7 @@
 import serialport { Driver, Settings, UnreachableSpeed }
-import ../simulator { Departure, Simulator }
+import ../simulator { Simulator }
 import ../uart { Uart }
-import ./board { Board, LargeBoard, boot_loaders_port, counting, flow_settings, settings }
-
-fn sent_at(divisor: uart.Divisor, bytes: [u8]) -> List<Departure> {
-  bytes.map(byte => Departure { byte, divisor })
-}
+import ./board { Board, LargeBoard, boot_loaders_port, counting, flow_settings, sent_at, settings }
 
 test "an idle port changes speed at once" {
   var board = Board.new()
