@@ -1,6 +1,6 @@
 // The caller gives up on the bytes that the port hasn't been given yet.
 
-import ./board { LargeBoard, counting, flow_settings }
+import ./board { LargeBoard, counting, flow_settings, sent_at }
 
 test "cancelled bytes free their places at once, and cause no interrupt" {
   var board = LargeBoard.new()
@@ -49,6 +49,42 @@ test "cancelling ends the wait for CTS" {
   expect board.write("new") == 3
   board.run(2000)
   expect board.bytes_sent() == "new".bytes
+}
+
+test "cancelling a full buffer that CTS held up frees all of it, and finishes sending" {
+  var board = LargeBoard.new(flow_settings)
+  expect board.write(counting(300)) == 256
+  expect board.cancel_sending() == 256
+  expect board.driver.send_room() == 256 and board.has_finished_sending()
+  board.uart.peer_sets_cts(true)
+  board.run(2000)
+  expect board.bytes_sent() == []
+
+  expect board.write("a") == 1
+  board.run(2000)
+  expect board.bytes_sent() == "a".bytes
+}
+
+test "after cancelling, a fresh command waits for a new speed and then leaves whole" {
+  fresh_command = each(copy "new".bytes, counting(600))
+  var board = LargeBoard.new()
+  expect board.write(counting(100)) == 100
+  board.set_speed(9600)
+  expect board.cancel_sending() == 84 and board.write(fresh_command) == 0
+  board.write_all(fresh_command)
+  board.settle()
+  expect board.uart.departures == sent_at(1, counting(16)) + sent_at(12, fresh_command)
+}
+
+test "after cancelling, calling off a new speed makes room at once" {
+  var board = LargeBoard.new()
+  expect board.write(counting(100)) == 100
+  board.set_speed(9600)
+  expect board.cancel_sending() == 84
+  board.set_speed(115_200)
+  expect board.driver.send_room() == 256 and board.write("new") == 3
+  board.settle()
+  expect board.uart.departures == sent_at(1, concat([counting(16), "new"]))
 }
 
 test "a modem that hung gets the fresh command when CTS comes back, and no more of the old one" {

@@ -38,3 +38,14 @@ test "it hasn't finished while CTS holds bytes up, until they're cancelled" {
   expect not board.has_finished_sending()
   expect board.cancel_sending() == 3 and board.has_finished_sending()
 }
+
+test "sending can finish before the interrupt that sets a new speed has been served" {
+  var board = LargeBoard.new()
+  expect board.write("a") == 1
+  board.set_speed(9600)
+  board.uart.advance(10)
+  expect board.has_finished_sending()
+  expect board.driver.is_changing_speed() and board.driver.send_room() == 0
+  board.interrupt()
+  expect board.uart.divisor == 12 and board.driver.send_room() == 256
+}

@@ -51,12 +51,27 @@ test "handing over drops nothing" {
   expect board.bytes_read() == counting(100) and board.faults() == []
 }
 
-test "a peer that was held off isn't left stopped by a new driver that has no flow control" {
+// The caller has read none of the peer's 1,000 bytes.
+fn board_holding_peer_off() -> LargeBoard {
   var board = LargeBoard.new(flow_settings)
   board.uart.peer_obeys_rts(17)
   board.uart.peer_sends(counting(1000))
   board.run(10_000)
   expect board.driver.is_holding_peer_off()
+  board
+}
+
+test "just opening again without flow control leaves a peer that was held off stopped" {
+  var board = board_holding_peer_off()
+  board.open_again(settings)
+  expect not board.uart.is_rts_on and not board.driver.is_holding_peer_off()
+  board.keep_up(10_000)
+  expect not board.uart.is_rts_on and board.uart.arrivals.size == 263
+  expect board.bytes_read() == counting(263)[256..] and board.faults() == []
+}
+
+test "a peer that was held off isn't left stopped by a new driver that has no flow control" {
+  var board = board_holding_peer_off()
   board.hand_over(settings)
   board.settle()
   expect board.bytes_read() == counting(1000) and board.faults() == []

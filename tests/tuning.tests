@@ -1,6 +1,6 @@
 import ../simulator { Simulator }
 import ../uart { Uart }
-import ./board { Board, LargeBoard, counting }
+import ./board { Board, LargeBoard, Report, counting }
 
 fn board_at_top_level() -> Board {
   var board = Board.new()
@@ -103,6 +103,26 @@ test "a sudden delay costs one loss, and then the level stays down until it has 
   expect board.uart.trigger_level == 14 and board.reports == board.expected_reports()
 }
 
+test "after an overrun, each of the next 256 bytes takes an interrupt" {
+  var board = LargeBoard.new()
+  board.uart.peer_sends(counting(1000))
+  board.keep_up(2000)
+  expect board.uart.trigger_level == 14
+  board.serve_one_late(30)
+  expect board.uart.arrivals.count(arrival => arrival.was_lost) == 1
+  expect board.faults() == [Report { position: board.driver.position(), event: :fault(:overrun) }]
+
+  interrupts = board.interrupts
+  position = board.driver.position()
+  for bytes in 1..=256 {
+    expect board.uart.trigger_level == 1
+    board.keep_up(10)
+    expect board.interrupts == interrupts + bytes and board.driver.position() == position + bytes
+  }
+
+  expect board.uart.trigger_level == 2
+}
+
 test "the level settles on the length of the bursts, from above or below" {
   length = each(1..=14)
   var board = if each(true, false) { board_at_top_level() } else { Board.new() }
@@ -165,6 +185,16 @@ test "a new speed starts again from the safest level" {
   board.set_speed(9600)
   board.settle()
   expect board.uart.trigger_level == 1 and board.driver.trigger_level() == 1
+}
+
+test "a new speed and straight back again are two changes, which leave the level at 1" {
+  var board = LargeBoard.new()
+  board.receive_burst(counting(200))
+  expect board.uart.trigger_level == 14 and board.bytes_read() == counting(200)
+  board.set_speed(9600)
+  expect board.uart.divisor == 12
+  board.set_speed(115_200)
+  expect board.uart.divisor == 1 and board.uart.trigger_level == 1
 }
 
 test "bytes that were waiting for the old level aren't mistaken for a late interrupt" {
