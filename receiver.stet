@@ -1,19 +1,17 @@
-// Empties the port's receive queue into the inbox, and with flow control, holds the peer off while
-// that's too full.
+// Empties the port's receive queue into the inbox, and keeps the tuner and RTS up to date with it.
 //
 // The receiver never drops an entry. What doesn't fit in the inbox stays in the port, so the only
 // losses are the port's own overruns, which the port flags where they happen.
-//
-// `has_speed` says whether the driver has set a speed yet. Until it has, the port would misread the
-// peer, which is held off however much room there is.
 
 import ./inbox { Event, Inbox, Received, events_of }
+import ./rts { Rts }
 import ./tuner { Backlog, Batch, Level, Tuner }
 import ./uart { Uart }
 
 pub type Receiver<n> {
   pub readonly inbox: Inbox<n>,
   pub readonly tuner: Tuner,
+  pub readonly rts: Rts,
 
   // Entries were left in the port for lack of room. Its interrupt has to be off until the caller
   // makes some, or the handler would run again and again, and the caller never would.
@@ -25,22 +23,25 @@ pub type Receiver<n> {
   // How many entries are left of a backlog that filled the port. An overrun that's flagged on one
   // of them may have happened while the interrupt was off.
   pub readonly excused: Backlog = 0,
-
-  // RTS goes off when this many of the inbox's places are taken. It's none without flow control.
-  pub readonly stop_mark: Size?,
-  pub readonly is_holding_peer_off: Bool = false,
 }
   claim if @is_paused { @inbox.room() == 0 }
-  claim if @is_holding_peer_off { @stop_mark is not none }
 
 pub fn Receiver.open(highest_level: Level, stop_mark: Size?, backlog: Backlog) -> Receiver<n> {
   require n > 0
   claim result.inbox.unread() == [] and result.inbox.position == 0
 
-  receiver = Receiver { inbox: Inbox<n>.new(), tuner: Tuner.new(highest_level), backlog, stop_mark }
+  receiver = Receiver {
+    inbox: Inbox<n>.new(),
+    tuner: Tuner.new(highest_level),
+    rts: Rts.new(stop_mark),
+    backlog,
+  }
+
   Uart.write_trigger(receiver.tuner.level)
   receiver
 }
+
+pub fn Receiver.start_rts(edit self, has_speed: Bool) { @rts.start(has_speed, @backlog) }
 
 // The interrupts that the receiver is waiting for.
 pub fn Receiver.needed_causes(self) -> u8 {
@@ -48,19 +49,13 @@ pub fn Receiver.needed_causes(self) -> u8 {
 }
 
 // Returns how many of the entries that `status` counts are still in the port.
-pub fn Receiver.serve(edit self, status: u16, has_speed: Bool) -> Backlog {
+pub fn Receiver.serve(edit self, status: u16) -> Backlog {
   require uart.received_count(status) <= uart.queue_size
   claim @inbox.unread() == (old @inbox).unread() + taken_from_port()
   claim @inbox.position == old @inbox.position
 
   left_in_port = @take_batch(status)
-  mark = @stop_mark else return left_in_port
-  if @is_holding_peer_off {
-    if has_speed { @release_peer_if_clear(left_in_port) }
-  } else if @places_taken() >= mark {
-    @set_rts(false)
-  }
-
+  @rts.update(@places_taken(), left_in_port)
   left_in_port
 }
 
@@ -133,17 +128,21 @@ fn Receiver.tune(edit self, batch: Batch) {
   if @tuner.level != level { Uart.write_trigger(@tuner.level) }
 }
 
-// Delays are measured in bytes, so those seen at one speed are no guide to another.
-pub fn Receiver.restart_tuning(edit self, backlog: Backlog) {
+// `waiting` is the number of entries that the port holds.
+pub fn Receiver.note_new_speed(edit self, waiting: Backlog) {
+  // Delays are measured in bytes, so those seen at one speed are no guide to another.
   @tuner = Tuner.new(@tuner.highest_level)
-  @backlog = backlog
+  @backlog = waiting
   Uart.write_trigger(@tuner.level)
+  @rts.note_new_speed(@places_taken(), waiting)
 }
 
-pub fn Receiver.read(edit self, edit buffer: [u8], has_speed: Bool) -> Received {
+pub fn Receiver.read(edit self, edit buffer: [u8]) -> Received {
   received = @inbox.read(edit buffer)
   ends_pause = @is_paused and @inbox.room() > 0
-  if not ends_pause and not (has_speed and @has_room_to_release_peer()) { return received }
+
+  // The port is only worth a look if a pause ends, or if RTS would come on with nothing waiting.
+  if not ends_pause and not @rts.should_come_on(@places_taken(), waiting: 0) { return received }
 
   waiting = uart.received_count(Uart.read_status())
   if ends_pause {
@@ -151,25 +150,8 @@ pub fn Receiver.read(edit self, edit buffer: [u8], has_speed: Bool) -> Received 
     @backlog = waiting
   }
 
-  if has_speed { @release_peer_if_clear(waiting) }
+  @rts.turn_on_if_due(@places_taken(), waiting)
   received
-}
-
-pub fn Receiver.set_rts(edit self, is_on: Bool) {
-  require @stop_mark is not none
-
-  Uart.write_rts(is_on)
-  @is_holding_peer_off = not is_on
-}
-
-fn Receiver.has_room_to_release_peer(self) -> Bool {
-  @is_holding_peer_off and @stop_mark is some(mark) and @places_taken() <= mark / 2
-}
-
-// Entries that are waiting in the port use up the room that's kept there for a late interrupt, so
-// the peer has to wait for the one that takes them. A silence will bring it, if nothing else does.
-pub fn Receiver.release_peer_if_clear(edit self, waiting: Backlog) {
-  if @has_room_to_release_peer() and waiting == 0 { @set_rts(true) }
 }
 
 fn Receiver.places_taken(self) -> Int { n - @inbox.room() }
@@ -181,7 +163,7 @@ pub spec fn Receiver.is_same_but_for_rts(self, other: Receiver<n>) -> Bool {
     and @is_paused == other.is_paused
     and @backlog == other.backlog
     and @excused == other.excused
-    and @stop_mark == other.stop_mark
+    and @rts.stop_mark == other.rts.stop_mark
 }
 
 // The entries that this call has taken from the port.

@@ -74,9 +74,10 @@ pub fn Sender.cancel(edit self) -> Size {
   count
 }
 
-// `status` may be out of date, as long as nothing has been sent since it was read. This is inline
-// because a call here slows the benchmark by a tenth.
-pub inline fn Sender.serve(edit self, status: u16) {
+// Gives the port more bytes, or else makes a speed change that's due, and returns whether it made
+// one. `status` may be out of date, as long as nothing has been sent since it was read. This is
+// inline because a call here slows the benchmark by a tenth.
+pub inline fn Sender.serve(edit self, status: u16) -> Bool {
   require uart.unsent_count(status) <= uart.queue_size
 
   if @outbox.size > 0 {
@@ -85,7 +86,10 @@ pub inline fn Sender.serve(edit self, status: u16) {
     Uart.write_line(divisor, @parity)
     @divisor = divisor
     @next_divisor = none
+    return true
   }
+
+  false
 }
 
 fn Sender.refill(edit self, status: u16) {

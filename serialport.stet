@@ -77,10 +77,11 @@ pub unique type Driver<receive_size, send_size> {
   claim @sender.parity == @settings.parity
   claim @sender.obeys_cts == (@settings.flow_control is not none)
   claim if @settings.flow_control is some(flow) {
-    @receiver.stop_mark is some(mark) and mark == receive_size - flow.allowance and mark > 0
+    @receiver.rts.stop_mark is some(mark) and mark == receive_size - flow.allowance and mark > 0
   } else {
-    @receiver.stop_mark is none
+    @receiver.rts.stop_mark is none
   }
+  claim @receiver.rts.has_speed == (@sender.divisor is not none)
   claim @receiver.tuner.highest_level == @settings.highest_level
   claim @trigger_level() <= @settings.highest_level
   claim every pub method { @settings == old @settings }
@@ -184,15 +185,12 @@ pub fn Driver.open(settings: Settings, baud: u32) -> Driver<receive_size, send_s
     ),
   }
 
-  driver.sender.serve(status)
-  driver.causes = driver.needed_causes()
+  has_speed = driver.sender.serve(status)
+  driver.causes = needed_causes(driver.receiver, driver.sender)
   Uart.write_interrupts(driver.causes)
 
   // This comes last, since the peer may start to send at once.
-  if driver.receiver.stop_mark is not none {
-    driver.receiver.set_rts(driver.has_set_speed() and waiting == 0)
-  }
-
+  driver.receiver.start_rts(has_speed)
   driver
 }
 
@@ -262,8 +260,8 @@ pub fn Driver.on_interrupt(edit self) uses Uart {
   claim every Uart.read_status returned found { @waits_if_cts_is_off(found) }
 
   status = Uart.read_status()
-  left_in_port = @receiver.serve(status, @has_set_speed())
-  @serve_sender(status, left_in_port)
+  left_in_port = @receiver.serve(status)
+  @send_or_change_speed(status, left_in_port)
   @update_causes()
 }
 
@@ -305,7 +303,7 @@ pub fn Driver.read(edit self, edit buffer: [u8]) -> Received uses Uart {
     last Uart.read_status returned found and (found & 0x1f) > 0 and (@causes & 1) != 0
   }
 
-  received = @receiver.read(edit buffer, @has_set_speed())
+  received = @receiver.read(edit buffer)
   @update_causes()
   received
 }
@@ -359,7 +357,7 @@ pub fn Driver.cancel_sending(edit self) -> Size uses Uart {
   // If this were left to an interrupt, a `write` that came first would be refused.
   if @is_changing_speed() {
     status = Uart.read_status()
-    @serve_sender(status, uart.received_count(status))
+    @send_or_change_speed(status, uart.received_count(status))
   }
 
   @update_causes()
@@ -400,7 +398,7 @@ pub fn Driver.set_speed(edit self, baud: u32) fails UnreachableSpeed uses Uart {
 
   @sender.request_speed(divisor_for(@settings, baud))
   status = Uart.read_status()
-  @serve_sender(status, uart.received_count(status))
+  @send_or_change_speed(status, uart.received_count(status))
   @update_causes()
 }
 
@@ -417,7 +415,7 @@ pub fn Driver.has_finished_sending(self) -> Bool uses Uart {
 pub fn Driver.is_changing_speed(self) -> Bool { @sender.next_divisor is not none }
 
 // The driver has turned RTS off, to make the peer wait.
-pub fn Driver.is_holding_peer_off(self) -> Bool { @receiver.is_holding_peer_off }
+pub fn Driver.is_holding_peer_off(self) -> Bool { @receiver.rts.is_holding_peer_off }
 
 // The driver has bytes to send, and found CTS off when it last tried to give them to the port.
 pub fn Driver.is_waiting_for_cts(self) -> Bool { @sender.is_waiting_for_cts }
@@ -649,28 +647,24 @@ fn stop_mark_for(settings: Settings, receive_size: Size) -> Size? {
   receive_size - allowance
 }
 
-fn Driver.has_set_speed(self) -> Bool { @sender.divisor is not none }
-
-fn Driver.serve_sender(edit self, status: u16, backlog: Backlog) {
+fn Driver.send_or_change_speed(edit self, status: u16, waiting: Backlog) {
   require uart.unsent_count(status) <= uart.queue_size
 
-  was_changing_speed = @is_changing_speed()
-  had_set_speed = @has_set_speed()
-  @sender.serve(status)
-  if was_changing_speed and not @is_changing_speed() {
-    @receiver.restart_tuning(backlog)
-
-    // A peer that's only waiting for the first speed may cause no interrupt that would let it go.
-    if not had_set_speed { @receiver.release_peer_if_clear(backlog) }
-  }
+  has_new_speed = @sender.serve(status)
+  if has_new_speed { @receiver.note_new_speed(waiting) }
 }
 
-fn Driver.needed_causes(self) -> u8 { @receiver.needed_causes() | @sender.needed_causes() }
+fn needed_causes<receive_size, send_size>(
+  receiver: Receiver<receive_size>,
+  sender: Sender<send_size>,
+) -> u8 {
+  receiver.needed_causes() | sender.needed_causes()
+}
 
 fn Driver.update_causes(edit self) {
   claim @has_right_causes()
 
-  causes = @needed_causes()
+  causes = needed_causes(@receiver, @sender)
   if causes != @causes {
     Uart.write_interrupts(causes)
     @causes = causes
