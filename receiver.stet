@@ -5,7 +5,7 @@
 
 import ./inbox { Event, Inbox, Received, events_of }
 import ./rts { Rts }
-import ./tuner { Backlog, Batch, Level, Tuner }
+import ./tuner { Batch, EntryCount, Level, Tuner }
 import ./uart { Uart }
 
 pub type Receiver<n> {
@@ -17,16 +17,17 @@ pub type Receiver<n> {
   // makes some, or the handler would run again and again, and the caller never would.
   pub readonly is_paused: Bool = false,
 
-  // The part of the next batch that a late interrupt can't be blamed for.
-  pub readonly backlog: Backlog,
+  // What the port held at opening, at a speed change or when a pause ended. It's the part of the
+  // next batch that a late interrupt can't be blamed for.
+  pub readonly backlog: EntryCount,
 
   // How many entries are left of a backlog that filled the port. An overrun that's flagged on one
   // of them may have happened while the interrupt was off.
-  pub readonly excused: Backlog = 0,
+  pub readonly excused: EntryCount = 0,
 }
   claim if @is_paused { @inbox.room() == 0 }
 
-pub fn Receiver.open(highest_level: Level, stop_mark: Size?, backlog: Backlog) -> Receiver<n> {
+pub fn Receiver.open(highest_level: Level, stop_mark: Size?, backlog: EntryCount) -> Receiver<n> {
   require n > 0
   claim result.inbox.unread() == [] and result.inbox.position == 0
 
@@ -49,7 +50,7 @@ pub fn Receiver.needed_causes(self) -> u8 {
 }
 
 // Returns how many of the entries that `status` counts are still in the port.
-pub fn Receiver.serve(edit self, status: u16) -> Backlog {
+pub fn Receiver.serve(edit self, status: u16) -> EntryCount {
   require uart.received_count(status) <= uart.queue_size
   claim @inbox.unread() == (old @inbox).unread() + taken_from_port()
   claim @inbox.position == old @inbox.position
@@ -59,7 +60,8 @@ pub fn Receiver.serve(edit self, status: u16) -> Backlog {
   left_in_port
 }
 
-fn Receiver.take_batch(edit self, status: u16) -> Backlog {
+// Takes all that fits if a batch is due, and returns how many entries it left in the port.
+fn Receiver.take_batch(edit self, status: u16) -> EntryCount {
   require uart.received_count(status) <= uart.queue_size
 
   waiting = uart.received_count(status)
@@ -67,24 +69,37 @@ fn Receiver.take_batch(edit self, status: u16) -> Backlog {
   if @is_paused or not is_due { return waiting }
 
   count = min(waiting, @inbox.room())
-  if @backlog == uart.queue_size { @excused = uart.queue_size }
-  marks = take_entries(edit @inbox, count, @excused)
-  @excused = max(@excused - count, 0)
-
-  // An overrun is flagged on the newest entry of a full queue, so if that has to stay in the port
-  // there's no telling how late this is. But even a prompt handler may find a long backlog full.
-  may_hide_overrun = waiting == uart.queue_size and count < waiting and @backlog + 2 < waiting
+  marks = @fill_inbox(count)
   @tune(Batch {
     size: waiting,
     backlog: @backlog,
     before_silence: marks.before_silence,
     starts_burst: marks.starts_burst,
-    overran: marks.overran or may_hide_overrun,
+    overran: marks.overran or (count < waiting and may_have_overrun(waiting, @backlog)),
   })
 
   @is_paused = count < waiting
   @backlog = 0
   waiting - count
+}
+
+// An overrun is flagged on the newest entry of a full queue, so if that has to stay in the port
+// there's no telling how late the handler is. But even a prompt one may find a long backlog full,
+// so it only counts if enough came late to use up the spare places.
+fn may_have_overrun(waiting: EntryCount, backlog: EntryCount) -> Bool {
+  // The entry after a backlog may have been about to arrive, so that one isn't late.
+  late_entries = waiting - (backlog + 1)
+  waiting == uart.queue_size and late_entries >= tuner.spare_places
+}
+
+// Takes entries from the port, and keeps count of those whose overruns are excused.
+fn Receiver.fill_inbox(edit self, count: Size) -> Marks {
+  require count <= @inbox.room()
+
+  if @backlog == uart.queue_size { @excused = uart.queue_size }
+  marks = take_entries(edit @inbox, count, @excused)
+  @excused = max(@excused - count, 0)
+  marks
 }
 
 // What the flags on a batch's entries say. An overrun that's excused is left out.
@@ -94,7 +109,7 @@ type Marks {
   overran: Bool = false,
 }
 
-fn take_entries<n>(edit inbox: Inbox<n>, count: Size, excused: Backlog) -> Marks {
+fn take_entries<n>(edit inbox: Inbox<n>, count: Size, excused: EntryCount) -> Marks {
   require count <= inbox.room()
   claim inbox.unread() == (old inbox).unread() + taken_from_port()
   claim inbox.position == old inbox.position and Uart.read_data.calls.size == count
@@ -128,8 +143,7 @@ fn Receiver.tune(edit self, batch: Batch) {
   if @tuner.level != level { Uart.write_trigger(@tuner.level) }
 }
 
-// `waiting` is the number of entries that the port holds.
-pub fn Receiver.note_new_speed(edit self, waiting: Backlog) {
+pub fn Receiver.note_new_speed(edit self, waiting: EntryCount) {
   // Delays are measured in bytes, so those seen at one speed are no guide to another.
   @tuner = Tuner.new(@tuner.highest_level)
   @backlog = waiting
@@ -173,7 +187,7 @@ spec fn entries_taken() -> [u16] { Uart.read_data.calls.map(call => call.result 
 pub spec fn taken_from_port() -> [Event] { events_of(entries_taken()) }
 
 // One of those entries had this flag, not counting the first `skipped`.
-pub spec fn took_flag(flag: u16, skipped: Backlog) -> Bool {
+pub spec fn took_flag(flag: u16, skipped: EntryCount) -> Bool {
   any at in skipped..Uart.read_data.calls.size {
     ((Uart.read_data.calls[at].result else 0) & flag) != 0
   }
@@ -191,7 +205,7 @@ spec fn count_before_silence(entries: [u16]) -> Int {
   min(count_before_silence(entries[..last]), if follows_silence { last } else { 16 })
 }
 
-spec fn Marks.match_entries(self, excused: Backlog) -> Bool {
+spec fn Marks.match_entries(self, excused: EntryCount) -> Bool {
   @before_silence == taken_before_silence()
     and @starts_burst == took_flag(uart.entry_starts_burst, 0)
     and @overran == took_flag(uart.entry_overrun, excused)

@@ -4,6 +4,7 @@
 // `taken` is the number of the inbox's places that are taken, and `waiting` the number of entries
 // that the call saw in the port and left there.
 
+import ./tuner { EntryCount }
 import ./uart { Uart }
 
 pub type Rts {
@@ -21,7 +22,7 @@ fn Rts.should_go_off(self, taken: Int) -> Bool {
 // Until the driver has set a speed, the port would misread the peer. And entries that are waiting
 // in the port use up the room that's kept there for a late interrupt, so the peer has to wait for
 // the one that takes them. A silence will bring it, if nothing else does.
-pub fn Rts.should_come_on(self, taken: Int, waiting: Size) -> Bool {
+pub fn Rts.should_come_on(self, taken: Int, waiting: EntryCount) -> Bool {
   @is_holding_peer_off
     and @has_speed
     and @stop_mark is some(mark)
@@ -35,22 +36,22 @@ pub fn Rts.new(stop_mark: Size?) -> Rts {
 }
 
 // Sets the wire whichever way the rule goes, since it's as the port's last user left it.
-pub fn Rts.start(edit self, has_speed: Bool, waiting: Size) {
+pub fn Rts.start(edit self, has_speed: Bool, waiting: EntryCount) {
   if has_speed { @has_speed = true }
   if @stop_mark is not none { @set(@should_come_on(0, waiting)) }
 }
 
-pub fn Rts.update(edit self, taken: Int, waiting: Size) {
+pub fn Rts.update(edit self, taken: Int, waiting: EntryCount) {
   if @should_go_off(taken) { @set(false) } else { @turn_on_if_due(taken, waiting) }
 }
 
-pub fn Rts.turn_on_if_due(edit self, taken: Int, waiting: Size) {
+pub fn Rts.turn_on_if_due(edit self, taken: Int, waiting: EntryCount) {
   if @should_come_on(taken, waiting) { @set(true) }
 }
 
 // Only the first speed matters. A peer that's waiting for it may cause no interrupt that would let
 // it go, so this applies the rule at once.
-pub fn Rts.note_new_speed(edit self, taken: Int, waiting: Size) {
+pub fn Rts.note_new_speed(edit self, taken: Int, waiting: EntryCount) {
   if @has_speed { return }
   @has_speed = true
   @turn_on_if_due(taken, waiting)

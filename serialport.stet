@@ -9,7 +9,7 @@ import ./divisor { Divisor }
 import ./inbox { bytes_in, frames_in, reported }
 import ./receiver { Receiver, taken_before_silence, taken_from_port, took_flag }
 import ./sender { Sender, given_to_port }
-import ./tuner { Backlog, Tuner, leaves_room }
+import ./tuner { EntryCount, Tuner, leaves_room }
 import ./uart { Parity, Uart }
 
 // Each of these claims that it only changes speed when the wire is idle.
@@ -453,7 +453,7 @@ spec fn Driver.entries_due(self, status: u16) -> Int {
 }
 
 // The entries whose overruns are put down to the reader: those of a backlog that filled the port.
-spec fn Driver.excused(self) -> Backlog {
+spec fn Driver.excused(self) -> EntryCount {
   if @receiver.backlog == 16 { 16 } else { @receiver.excused }
 }
 
@@ -647,7 +647,7 @@ fn stop_mark_for(settings: Settings, receive_size: Size) -> Size? {
   receive_size - allowance
 }
 
-fn Driver.send_or_change_speed(edit self, status: u16, waiting: Backlog) {
+fn Driver.send_or_change_speed(edit self, status: u16, waiting: EntryCount) {
   require uart.unsent_count(status) <= uart.queue_size
 
   has_new_speed = @sender.serve(status)

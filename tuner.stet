@@ -6,8 +6,10 @@
 
 import ./uart { queue_size }
 
-// Two places are left for a delay that's a little worse than any so far.
-pub const max_level = queue_size - 2
+// These are left for a delay that's a little worse than any so far.
+pub const spare_places = 2
+
+pub const max_level = queue_size - spare_places
 
 // A delay is forgotten by one byte after this many interrupts that were served sooner.
 const patience = 256
@@ -20,14 +22,16 @@ pub type Level = Int where 1 <= it <= max_level
 // The number of bytes that arrived between an interrupt and its handler.
 type Delay = Int where 0 <= it < max_level
 
-// The entries that were already in the queue when its interrupt was turned on, or when tuning
-// began. They say nothing about how late the handler is.
-pub type Backlog = Int where 0 <= it <= queue_size
+// A number of entries that the port's receive queue could hold.
+pub type EntryCount = Int where 0 <= it <= queue_size
 
 // What one interrupt found in the queue.
 pub data Batch {
   size: Int,
-  backlog: Backlog = 0,
+
+  // How many entries were already in the queue when its interrupt was turned on, or when tuning
+  // began. They say nothing about how late the handler is.
+  backlog: EntryCount = 0,
 
   // How many entries came before the first silence that's known to lie between two of them.
   before_silence: Size = queue_size,
