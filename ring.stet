@@ -39,6 +39,9 @@ pub fn Ring.push(edit self, item: T) {
 pub fn Ring.extend(edit self, items: [T]) {
   require items.size <= @room()
   claim @items() == (old self).items() + items
+
+  // This follows from the claim above, but an importer's release may not manage to use that one.
+  // It needs this to prove the sender's guard that the outbox isn't empty.
   claim @size == old @size + items.size
 
   // They go in as two blocks: up to the end of the slots, and then from their start.

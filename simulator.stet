@@ -52,7 +52,9 @@ pub fn Simulator.frame_bits(self) -> Size {
   if @parity is :no_parity { 10 } else { 11 }
 }
 
-// Has the peer send a frame, straight after whatever it has been told to do already.
+// Has the peer send a frame, straight after whatever it has been told to do already. Its length is
+// fixed now, by the parity that the port has. So one that's queued before `open` sets a parity
+// takes 10 bits, and not 11.
 pub fn Simulator.peer_sends_frame(edit self, frame: Frame) {
   @incoming.push_back(Stretch { carries: frame, bits_left: @frame_bits() })
 }
@@ -71,8 +73,11 @@ pub fn Simulator.peer_pauses(edit self, bits: Size) {
 pub fn Simulator.peer_sets_cts(edit self, is_on: Bool) { @is_cts_on = is_on }
 
 // From now on, the peer finishes this many frames each time that RTS goes off, counting any under
-// way, and then waits for it to come on. If RTS is off already, it waits at once. It never cuts a
-// frame short.
+// way, and then waits for it to come on. It never cuts a frame short.
+//
+// If RTS is off already, the number only applies from the next time. After the first call the peer
+// then starts no more frames, but after a later one it still sends what's left of the number that
+// it had when RTS went off.
 pub fn Simulator.peer_obeys_rts(edit self, after_frames: Size) { @frames_to_stop = after_frames }
 
 // The byte whose frame begins with the next bit. To wire two ports together, have the other's peer

@@ -93,6 +93,29 @@ test "a peer that obeys RTS finishes the chosen number of frames, counting one u
   expect Uart.arrivals.size == arrived + 1
 }
 
+test "while RTS is off, a new number of frames leaves the peer what's left of the old one" {
+  Uart.peer_obeys_rts(17)
+  Uart.write_rts(true)
+  Uart.write_rts(false)
+  Uart.advance(1000)
+  Uart.peer_obeys_rts(0)
+  Uart.peer_sends([u8(7); 30])
+  Uart.advance(1000)
+  expect Uart.arrivals.size == 17
+}
+
+test "a frame's length is fixed when it's queued" {
+  Uart.peer_sends("a")
+  Uart.write_line(1, :even)
+  Uart.peer_sends("b")
+  Uart.advance(10)
+  expect Uart.arrivals.size == 1
+  Uart.advance(10)
+  expect Uart.arrivals.size == 1
+  Uart.advance(1)
+  expect Uart.arrivals.size == 2
+}
+
 test "a byte is starting only just before its first bit" {
   for byte in "ab".bytes { Uart.write_data(byte) }
   for byte in "ab".bytes {

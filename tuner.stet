@@ -130,6 +130,8 @@ fn Tuner.fade_delay(edit self) {
   }
 }
 
+// The result is a Level, and not an Int, so that an importer's release can prove the guard in
+// `observe` without the claims.
 fn Tuner.level_for_traffic(edit self, batch: Batch) -> Level {
   is_short_burst = batch.starts_burst and batch.size < @level
   if not is_short_burst {
