@@ -5,6 +5,12 @@ pub module
 
 must only panic explicitly
 
+import ./claims/registers {
+  bytes_queued, cts_interrupt, entries_left, entries_waiting, has_send_room, idle_wire_interrupt,
+  is_wire_idle, last_causes_written, last_divisor_written, last_rts_written, last_trigger_written,
+  queue_places, receive_interrupt, send_low_mark, send_room_interrupt, shows_all_sent,
+  shows_byte_on_wire, shows_cts, shows_silence, wrote_no_settings,
+}
 import ./divisor { Divisor }
 import ./inbox { bytes_in, frames_in, reported }
 import ./receiver { Receiver, taken_before_silence, taken_from_port, took_flag }
@@ -164,7 +170,7 @@ pub fn Driver.open(settings: Settings, baud: u32) -> Driver<receive_size, send_s
   claim if fails { Uart.read_status never called }
   claim if succeeds and settings.flow_control is not none {
     last Uart.read_status returned found
-      and result.is_holding_peer_off() == ((found & 0x1f) > 0 or result.is_changing_speed())
+      and result.is_holding_peer_off() == (entries_waiting(found) > 0 or result.is_changing_speed())
       and last_rts_written() == not result.is_holding_peer_off()
       and result.is_ready_if_rts_is_on()
   } else {
@@ -217,7 +223,7 @@ pub fn Driver.on_interrupt(edit self) uses Uart {
     Uart.read_data.calls.size == min((old self).entries_due(found), (old self).receive_room())
       and given_to_port().size
         == if @may_send(found) {
-          min((old self).unsent().size, 16 - ((found >> 8) & 0x1f))
+          min((old self).unsent().size, queue_places - bytes_queued(found))
         } else {
           0
         }
@@ -226,7 +232,7 @@ pub fn Driver.on_interrupt(edit self) uses Uart {
   // A late interrupt lowers the trigger level, even if the buffer has no room for what it finds.
   claim if not old @receiver.is_paused {
     every Uart.read_status returned found {
-      leaves_room((old self).lateness(found & 0x1f), @trigger_level())
+      leaves_room((old self).lateness(entries_waiting(found)), @trigger_level())
     }
   }
 
@@ -251,7 +257,7 @@ pub fn Driver.on_interrupt(edit self) uses Uart {
   claim every Uart.read_status returned found {
     @is_holding_peer_off()
       == if (old self).is_holding_peer_off() {
-        not @may_release_peer() or (found & 0x1f) > Uart.read_data.calls.size
+        not @may_release_peer() or entries_left(found) > 0
       } else {
         @is_at_stop_mark()
       }
@@ -294,13 +300,15 @@ pub fn Driver.read(edit self, edit buffer: [u8]) -> Received uses Uart {
 
   // Once there's a speed and room, the peer only has to wait for entries that this call saw.
   claim if (old self).is_holding_peer_off() and @may_release_peer() {
-    last Uart.read_status returned found and @is_holding_peer_off() == ((found & 0x1f) > 0)
+    last Uart.read_status returned found and @is_holding_peer_off() == (entries_waiting(found) > 0)
   } else {
     Uart.write_rts never called
   }
 
   claim if @is_holding_peer_off() and @sender.divisor is not none and @unread() == [] {
-    last Uart.read_status returned found and (found & 0x1f) > 0 and (@causes & 1) != 0
+    last Uart.read_status returned found
+      and entries_waiting(found) > 0
+      and @has_enabled(receive_interrupt)
   }
 
   received = @receiver.read(edit buffer)
@@ -336,8 +344,8 @@ pub fn Driver.cancel_sending(edit self) -> Size uses Uart {
   // No cancelled byte is given to the port, or kept for a later call to give.
   claim Uart.write_data never called and @unsent() == []
 
-  // Nor is there an interrupt for room to send (bit 1) or for CTS (bit 3).
-  claim not @is_waiting_for_cts() and (@causes & (2 | 8)) == 0
+  // Nor is there an interrupt for room to send or for CTS.
+  claim not @is_waiting_for_cts() and not @has_enabled(send_room_interrupt | cts_interrupt)
 
   claim @requested_divisor() == (old self).requested_divisor()
   claim before Uart.write_line(chosen, _) { is_wire_idle() and chosen == old @sender.next_divisor }
@@ -446,15 +454,15 @@ spec fn Driver.receive_room(self) -> Int {
   @receiver.inbox.room()
 }
 
-// The whole queue (bits 0 to 4), once it has reached its level or there's a silence (bit 5).
+// The whole queue, once it has reached its level or there's a silence.
 spec fn Driver.entries_due(self, status: u16) -> Int {
-  waiting = Int(status & 0x1f)
-  if waiting >= @trigger_level() or (status & 0x20) != 0 { waiting } else { 0 }
+  waiting = entries_waiting(status)
+  if waiting >= @trigger_level() or shows_silence(status) { waiting } else { 0 }
 }
 
 // The entries whose overruns are put down to the reader: those of a backlog that filled the port.
 spec fn Driver.excused(self) -> EntryCount {
-  if @receiver.backlog == 16 { 16 } else { @receiver.excused }
+  if @receiver.backlog == queue_places { queue_places } else { @receiver.excused }
 }
 
 // How many bytes late this call is known to be, if the port held `found` entries.
@@ -468,7 +476,7 @@ spec fn Driver.is_tuned(self, before: Driver<receive_size, send_size>, status: u
   tuner = @receiver.tuner
   backlog = before.receiver.backlog
   overran = took_flag(uart.entry_overrun, before.excused())
-    or (due == 16 and before.receive_room() < 16 and backlog <= 13)
+    or (due == queue_places and before.receive_room() < queue_places and backlog <= 13)
 
   if due > 0 and not before.receiver.is_paused {
     @receiver.backlog == 0
@@ -495,20 +503,21 @@ spec fn Driver.has_fresh_tuning(self) -> Bool {
 
 // The backlog is just the entries that this call has seen in the port, and left there.
 spec fn Driver.has_counted_backlog(self) -> Bool {
-  last Uart.read_status returned status
-    and @receiver.backlog == (status & 0x1f) - Uart.read_data.calls.size
+  last Uart.read_status returned status and @receiver.backlog == entries_left(status)
 }
 
-// The interrupts that are enabled: bit 0 to receive, bit 1 for room to send, bit 2 for an idle
-// wire, and bit 3 for CTS.
+// At least one of these is enabled.
+spec fn Driver.has_enabled(self, interrupts: u8) -> Bool { (@causes & interrupts) != 0 }
+
+// Just the interrupts that the driver is waiting for are enabled.
 spec fn Driver.has_right_causes(self) -> Bool {
-  receiving = if @receiver.is_paused { 0 } else { 1 }
+  receiving = if @receiver.is_paused { 0 } else { receive_interrupt }
   sending = if @is_waiting_for_cts() {
-    8
+    cts_interrupt
   } else if @unsent() != [] {
-    2
+    send_room_interrupt
   } else if @is_changing_speed() {
-    4
+    idle_wire_interrupt
   } else {
     0
   }
@@ -518,28 +527,30 @@ spec fn Driver.has_right_causes(self) -> Bool {
 
 // For whatever the driver could take, has to send or has to change, an interrupt is enabled.
 spec fn Driver.leaves_nothing_waiting(self) -> Bool {
-  (@receive_room() == 0 or (@causes & 1) != 0)
+  (@receive_room() == 0 or @has_enabled(receive_interrupt))
     and if @is_waiting_for_cts() {
-      (@causes & 8) != 0
+      @has_enabled(cts_interrupt)
     } else {
-      (@unsent() == [] or (@causes & 2) != 0) and (not @is_changing_speed() or (@causes & 6) != 0)
+      (@unsent() == [] or @has_enabled(send_room_interrupt))
+        and (not @is_changing_speed() or @has_enabled(send_room_interrupt | idle_wire_interrupt))
     }
 }
 
 // By the data sheet, a port that had this status would interrupt after what this call has done,
 // even if no time had passed.
 spec fn Driver.is_still_interrupted(self, status: u16) -> Bool {
-  waiting = (status & 0x1f) - Uart.read_data.calls.size
-  queued = ((status >> 8) & 0x1f) + given_to_port().size
-  ((@causes & 1) != 0 and (waiting >= @trigger_level() or (waiting > 0 and (status & 0x20) != 0)))
-    or ((@causes & 2) != 0 and queued <= 4)
-    or ((@causes & 4) != 0 and queued == 0 and (status & 0x2000) == 0)
-    or ((@causes & 8) != 0 and (status & 0x4000) != 0)
+  waiting = entries_left(status)
+  queued = bytes_queued(status) + given_to_port().size
+  (@has_enabled(receive_interrupt)
+      and (waiting >= @trigger_level() or (waiting > 0 and shows_silence(status))))
+    or (@has_enabled(send_room_interrupt) and queued <= send_low_mark)
+    or (@has_enabled(idle_wire_interrupt) and queued == 0 and not shows_byte_on_wire(status))
+    or (@has_enabled(cts_interrupt) and shows_cts(status))
 }
 
-// CTS (bit 14) is on, or there's no flow control.
+// CTS is on, or there's no flow control.
 spec fn Driver.may_send(self, status: u16) -> Bool {
-  @settings.flow_control is none or (status & 0x4000) != 0
+  @settings.flow_control is none or shows_cts(status)
 }
 
 spec fn Driver.waits_if_cts_is_off(self, status: u16) -> Bool {
@@ -562,7 +573,7 @@ spec fn Driver.only_released_peer_for_first_speed(
   before: Driver<receive_size, send_size>,
 ) -> Bool {
   if before.sender.divisor is none and before.is_holding_peer_off() and @may_release_peer() {
-    last Uart.read_status returned found and @is_holding_peer_off() == ((found & 0x1f) > 0)
+    last Uart.read_status returned found and @is_holding_peer_off() == (entries_waiting(found) > 0)
   } else {
     Uart.write_rts never called
   }
@@ -576,48 +587,16 @@ spec fn Driver.is_ready_if_rts_is_on(self) -> Bool {
   @is_holding_peer_off() or (@sender.divisor is not none and @receive_room() > flow.allowance)
 }
 
-// The bytes that the port last said were queued (bits 8 to 12), and those that it has been given,
-// leave a place free.
-spec fn has_send_room() -> Bool {
-  last Uart.read_status returned status and ((status >> 8) & 0x1f) + Uart.write_data.calls.size < 16
-}
-
-// The port has said that nothing is queued (bits 8 to 12) or on the wire (bit 13), and it has been
-// given nothing since.
-spec fn is_wire_idle() -> Bool {
-  last Uart.read_status returned status and (status & 0x3f00) == 0 and not Uart.write_data called
-}
-
 // This call looked at the port. If that was idle and no bytes were `held` for it, the call has set
 // the speed, and the change is over. Otherwise the change is still waiting.
 spec fn Driver.changed_speed_if_idle(self, held: [u8]) -> Bool {
   last Uart.read_status returned status
-    and @is_changing_speed() == (held != [] or (status & 0x3f00) != 0)
+    and @is_changing_speed() == (held != [] or not shows_all_sent(status))
     and Uart.write_line.calls.size == if @is_changing_speed() { 0 } else { 1 }
 }
 
 // The divisor that's waiting to be set, or else the one that was last set.
 spec fn Driver.requested_divisor(self) -> Divisor? { @sender.next_divisor else @sender.divisor }
-
-spec fn wrote_no_settings() -> Bool {
-  Uart.write_line never called
-    and Uart.write_trigger never called
-    and Uart.write_interrupts never called
-}
-
-spec fn last_divisor_written() -> Divisor? {
-  Uart.write_line.calls.last().map(call => call.args.divisor)
-}
-
-spec fn last_trigger_written() -> Int? {
-  Uart.write_trigger.calls.last().map(call => Int(call.args.level))
-}
-
-spec fn last_causes_written() -> u8? {
-  Uart.write_interrupts.calls.last().map(call => call.args.causes)
-}
-
-spec fn last_rts_written() -> Bool? { Uart.write_rts.calls.last().map(call => call.args.is_on) }
 
 spec fn is_reachable(settings: Settings, baud: u32) -> Bool {
   any candidate in 1..=65_535 {

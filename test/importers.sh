@@ -19,7 +19,7 @@ quietly() {
 
 # The package is added from a copy, since other scripts write to this folder while this one runs.
 mkdir "$scratch/serialport"
-cp ./*.stet "$scratch/serialport"
+cp -R ./*.stet claims "$scratch/serialport"
 cd "$scratch"
 quietly stet new app tool empty
 cd app
