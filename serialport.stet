@@ -1,9 +1,13 @@
 // An interrupt-driven driver for the serial port that uart.stet describes. It never allocates and
 // never waits.
+//
+// Each call begins with its claims, and the terms that they use are in claims/, by topic.
 
 pub module
 
 must only panic explicitly
+
+part claims/flow_control, claims/interrupts, claims/speed, claims/transfer, claims/tuning
 
 import ./claims/registers {
   bytes_queued, cts_interrupt, entries_left, entries_waiting, has_send_room, idle_wire_interrupt,
@@ -446,174 +450,6 @@ pub spec fn Driver.unread(self) -> [Event] { @receiver.inbox.unread() }
 
 // The bytes that `write` has accepted, and that haven't yet been given to the port.
 pub spec fn Driver.unsent(self) -> [u8] { @sender.unsent() }
-
-// Each unread byte or break takes up one place in the buffer, and an overrun takes none.
-spec fn Driver.receive_room(self) -> Int {
-  claim result == receive_size - frames_in(@unread())
-
-  @receiver.inbox.room()
-}
-
-// The whole queue, once it has reached its level or there's a silence.
-spec fn Driver.entries_due(self, status: u16) -> Int {
-  waiting = entries_waiting(status)
-  if waiting >= @trigger_level() or shows_silence(status) { waiting } else { 0 }
-}
-
-// The entries whose overruns are put down to the reader: those of a backlog that filled the port.
-spec fn Driver.excused(self) -> EntryCount {
-  if @receiver.backlog == queue_places { queue_places } else { @receiver.excused }
-}
-
-// How many bytes late this call is known to be, if the port held `found` entries.
-spec fn Driver.lateness(self, found: Int) -> Int {
-  @receiver.tuner.lateness(found, @receiver.backlog, taken_before_silence())
-}
-
-// Every batch is learned from, and nothing else is. A backlog only applies to one of them.
-spec fn Driver.is_tuned(self, before: Driver<receive_size, send_size>, status: u16) -> Bool {
-  due = before.entries_due(status)
-  tuner = @receiver.tuner
-  backlog = before.receiver.backlog
-  overran = took_flag(uart.entry_overrun, before.excused())
-    or (due == queue_places and before.receive_room() < queue_places and backlog <= 13)
-
-  if due > 0 and not before.receiver.is_paused {
-    @receiver.backlog == 0
-      and @receiver.excused == max(before.excused() - Uart.read_data.calls.size, 0)
-      and tuner.has_learned(before.receiver.tuner, before.lateness(due), backlog, overran)
-      and tuner.level <= tuner.ceiling()
-      and if backlog > 0 {
-        tuner.level == min(before.trigger_level(), tuner.ceiling())
-      } else {
-        took_flag(uart.entry_starts_burst, 0)
-          or tuner.level == min(before.trigger_level() + 1, tuner.ceiling())
-      }
-  } else {
-    @receiver.is_same_but_for_rts(before.receiver)
-  }
-}
-
-// It's back at the safest level, remembers no delays, and won't take what's waiting for one.
-spec fn Driver.has_fresh_tuning(self) -> Bool {
-  @trigger_level() == 1
-    and identical(@receiver.tuner, Tuner.new(@settings.highest_level))
-    and @has_counted_backlog()
-}
-
-// The backlog is just the entries that this call has seen in the port, and left there.
-spec fn Driver.has_counted_backlog(self) -> Bool {
-  last Uart.read_status returned status and @receiver.backlog == entries_left(status)
-}
-
-// At least one of these is enabled.
-spec fn Driver.has_enabled(self, interrupts: u8) -> Bool { (@causes & interrupts) != 0 }
-
-// Just the interrupts that the driver is waiting for are enabled.
-spec fn Driver.has_right_causes(self) -> Bool {
-  receiving = if @receiver.is_paused { 0 } else { receive_interrupt }
-  sending = if @is_waiting_for_cts() {
-    cts_interrupt
-  } else if @unsent() != [] {
-    send_room_interrupt
-  } else if @is_changing_speed() {
-    idle_wire_interrupt
-  } else {
-    0
-  }
-
-  @causes == receiving + sending
-}
-
-// For whatever the driver could take, has to send or has to change, an interrupt is enabled.
-spec fn Driver.leaves_nothing_waiting(self) -> Bool {
-  (@receive_room() == 0 or @has_enabled(receive_interrupt))
-    and if @is_waiting_for_cts() {
-      @has_enabled(cts_interrupt)
-    } else {
-      (@unsent() == [] or @has_enabled(send_room_interrupt))
-        and (not @is_changing_speed() or @has_enabled(send_room_interrupt | idle_wire_interrupt))
-    }
-}
-
-// By the data sheet, a port that had this status would interrupt after what this call has done,
-// even if no time had passed.
-spec fn Driver.is_still_interrupted(self, status: u16) -> Bool {
-  waiting = entries_left(status)
-  queued = bytes_queued(status) + given_to_port().size
-  (@has_enabled(receive_interrupt)
-      and (waiting >= @trigger_level() or (waiting > 0 and shows_silence(status))))
-    or (@has_enabled(send_room_interrupt) and queued <= send_low_mark)
-    or (@has_enabled(idle_wire_interrupt) and queued == 0 and not shows_byte_on_wire(status))
-    or (@has_enabled(cts_interrupt) and shows_cts(status))
-}
-
-// CTS is on, or there's no flow control.
-spec fn Driver.may_send(self, status: u16) -> Bool {
-  @settings.flow_control is none or shows_cts(status)
-}
-
-spec fn Driver.waits_if_cts_is_off(self, status: u16) -> Bool {
-  @is_waiting_for_cts() == (@unsent() != [] and not @may_send(status))
-}
-
-spec fn Driver.is_at_stop_mark(self) -> Bool {
-  @settings.flow_control is some(flow) and @places_taken() >= receive_size - flow.allowance
-}
-
-// A speed has been set, and the buffer is down to half the stop mark.
-spec fn Driver.may_release_peer(self) -> Bool {
-  flow = @settings.flow_control else return false
-  @sender.divisor is not none and 2 * @places_taken() <= receive_size - flow.allowance
-}
-
-// If this call set the first speed, it turned RTS on by the usual rule. Otherwise it left it alone.
-spec fn Driver.only_released_peer_for_first_speed(
-  self,
-  before: Driver<receive_size, send_size>,
-) -> Bool {
-  if before.sender.divisor is none and before.is_holding_peer_off() and @may_release_peer() {
-    last Uart.read_status returned found and @is_holding_peer_off() == (entries_waiting(found) > 0)
-  } else {
-    Uart.write_rts never called
-  }
-}
-
-spec fn Driver.places_taken(self) -> Int { receive_size - @receive_room() }
-
-// RTS is only on if a speed has been set, and the buffer could take more than the allowance.
-spec fn Driver.is_ready_if_rts_is_on(self) -> Bool {
-  flow = @settings.flow_control else return true
-  @is_holding_peer_off() or (@sender.divisor is not none and @receive_room() > flow.allowance)
-}
-
-// This call looked at the port. If that was idle and no bytes were `held` for it, the call has set
-// the speed, and the change is over. Otherwise the change is still waiting.
-spec fn Driver.changed_speed_if_idle(self, held: [u8]) -> Bool {
-  last Uart.read_status returned status
-    and @is_changing_speed() == (held != [] or not shows_all_sent(status))
-    and Uart.write_line.calls.size == if @is_changing_speed() { 0 } else { 1 }
-}
-
-// The divisor that's waiting to be set, or else the one that was last set.
-spec fn Driver.requested_divisor(self) -> Divisor? { @sender.next_divisor else @sender.divisor }
-
-spec fn is_reachable(settings: Settings, baud: u32) -> Bool {
-  any candidate in 1..=65_535 {
-    divisor.matches(settings.clock_hz, baud, settings.tolerance, candidate)
-  }
-}
-
-spec fn fits_allowance(settings: Settings, receive_size: Int) -> Bool {
-  if settings.flow_control is some(flow) { 1 <= flow.allowance <= receive_size - 1 } else { true }
-}
-
-spec fn is_best(settings: Settings, baud: u32, chosen: Divisor?) -> Bool {
-  chosen is some(value)
-    and divisor.matches(settings.clock_hz, baud, settings.tolerance, value)
-    and divisor.is_closest(settings.clock_hz, baud, value)
-    and divisor.wins_ties(settings.clock_hz, baud, value)
-}
 
 fn divisor_for(settings: Settings, baud: u32) -> Divisor {
   divisor.choose(settings.clock_hz, baud, settings.tolerance) else fail UnreachableSpeed { baud }
