@@ -84,33 +84,50 @@ pub unique type Driver<receive_size, send_size> {
   // What the interrupt register holds, which saves writing it when nothing has changed.
   causes: u8 = 0,
 }
+  // The settings are those that were given to `open`, and each part of the driver follows them.
+  claim every pub method { @settings == old @settings }
   claim @sender.parity == @settings.parity
   claim @sender.obeys_cts == (@settings.flow_control is not none)
+  claim @receiver.tuner.highest_level == @settings.highest_level
   claim if @settings.flow_control is some(flow) {
     @receiver.rts.stop_mark is some(mark) and mark == receive_size - flow.allowance and mark > 0
   } else {
     @receiver.rts.stop_mark is none
   }
+
+  // What the driver remembers and reports of the port is what it last wrote there.
+  claim every pub method {
+    @sender.divisor == (last_divisor_written() else old @sender.divisor)
+  }
   claim @receiver.rts.has_speed == (@sender.divisor is not none)
-  claim @receiver.tuner.highest_level == @settings.highest_level
-  claim @trigger_level() <= @settings.highest_level
-  claim every pub method { @settings == old @settings }
+  claim every pub method { @causes == (last_causes_written() else old @causes) }
   claim every pub method {
     @trigger_level() == (last_trigger_written() else (old self).trigger_level())
   }
-  claim every pub method { @causes == (last_causes_written() else old @causes) }
+  claim every pub method {
+    @is_holding_peer_off() != (last_rts_written() else (not (old self).is_holding_peer_off()))
+  }
+
+  // Nothing is left stuck, since an interrupt is enabled for whatever the driver is waiting for.
   claim every pub method {
     if (old self).has_right_causes() { @has_right_causes() and @leaves_nothing_waiting() }
   }
-  claim every pub method {
-    before Uart.write_line(_, parity) { parity == old @settings.parity }
-  }
+
+  // A speed change is always to another speed, and keeps the parity.
   claim every pub method {
     before Uart.write_line(chosen, _) { chosen != old @sender.divisor }
   }
   claim every pub method {
+    before Uart.write_line(_, parity) { parity == old @settings.parity }
+  }
+
+  // The trigger level is never above the highest that the caller chose.
+  claim @trigger_level() <= @settings.highest_level
+  claim every pub method {
     before Uart.write_trigger(level) { level <= old @settings.highest_level }
   }
+
+  // The port is only given a byte if it has room, and with flow control, if CTS is on.
   claim every pub method {
     before Uart.write_data(_) { has_send_room() }
   }
@@ -119,24 +136,22 @@ pub unique type Driver<receive_size, send_size> {
       last Uart.read_status returned found and (old self).may_send(found)
     }
   }
-  claim every pub method {
-    @is_holding_peer_off() != (last_rts_written() else (not (old self).is_holding_peer_off()))
-  }
+
+  // RTS is never touched without flow control, and is set at most once in a call.
   claim every pub method {
     before Uart.write_rts(_) {
       old @settings.flow_control is not none and not Uart.write_rts called
     }
   }
-  claim every pub method {
-    if (old self).is_ready_if_rts_is_on() { @is_ready_if_rts_is_on() }
-  }
-  claim every pub method {
-    @sender.divisor == (last_divisor_written() else old @sender.divisor)
-  }
+
+  // The peer is only told to send once there's a speed, and room for more than its allowance.
   claim every pub method {
     before Uart.write_rts(is_on) {
       if is_on { old @sender.divisor is not none or Uart.write_line called }
     }
+  }
+  claim every pub method {
+    if (old self).is_ready_if_rts_is_on() { @is_ready_if_rts_is_on() }
   }
 
 // Takes over the port. Whatever it has already received will be delivered, and whatever it's still
@@ -146,37 +161,41 @@ pub fn Driver.open(settings: Settings, baud: u32) -> Driver<receive_size, send_s
     fails UnreachableSpeed | InvalidAllowance uses Uart {
   // One interrupt can move a whole hardware queue, so an empty buffer has to have room for that.
   require receive_size >= uart.queue_size, send_size >= uart.queue_size
-  claim if succeeds {
-    result.unread() == [] and result.position() == 0 and result.unsent() == []
-  }
 
-  claim if succeeds { result.settings == settings }
-  claim Uart.read_data never called and Uart.write_data never called
+  // It only refuses a speed or an allowance that won't do, and then hasn't touched the port.
   claim succeeds == (is_reachable(settings, baud) and fits_allowance(settings, receive_size))
-  claim if fails { wrote_no_settings() }
+  claim if fails { wrote_no_settings() and Uart.read_status never called }
+
+  // The new driver holds nothing, and has moved no bytes.
+  claim if succeeds { result.settings == settings and result.position() == 0 }
+  claim if succeeds { result.unread() == [] and result.unsent() == [] }
+  claim Uart.read_data never called and Uart.write_data never called
+
+  // The best speed is set at once if the wire is idle, and otherwise waits.
   claim if succeeds { is_best(settings, baud, result.requested_divisor()) }
+  claim if succeeds { result.changed_speed_if_idle([]) }
+  claim if succeeds { result.sender.divisor == last_divisor_written() }
   claim before Uart.write_line(chosen, _) { is_wire_idle() and is_best(settings, baud, chosen) }
   claim before Uart.write_line(_, parity) { parity == settings.parity }
+
+  // Tuning starts at the safest level, and an interrupt is enabled for whatever is waiting.
+  claim if succeeds { result.has_fresh_tuning() and result.receiver.excused == 0 }
+  claim if succeeds {
+    last_trigger_written() == 1 and last_causes_written() == result.causes
+  }
+
   claim before Uart.write_trigger(level) { level <= settings.highest_level }
-  claim if succeeds { result.changed_speed_if_idle([]) }
-  claim if succeeds { result.receiver.excused == 0 }
-  claim if succeeds { result.has_fresh_tuning() and last_trigger_written() == 1 }
   claim if succeeds {
     result.has_right_causes() and result.leaves_nothing_waiting()
   }
 
-  claim if succeeds { last_causes_written() == result.causes }
-  claim if succeeds { result.sender.divisor == last_divisor_written() }
+  // RTS is only set with flow control, and only comes on after the speed.
   claim before Uart.write_rts(is_on) {
     if is_on { Uart.write_line called }
   }
 
-  claim if fails { Uart.read_status never called }
   claim if succeeds and settings.flow_control is not none {
-    last Uart.read_status returned found
-      and result.is_holding_peer_off() == (entries_waiting(found) > 0 or result.is_changing_speed())
-      and last_rts_written() == not result.is_holding_peer_off()
-      and result.is_ready_if_rts_is_on()
+    result.has_set_first_rts() and result.is_ready_if_rts_is_on()
   } else {
     Uart.write_rts never called
   }
@@ -207,9 +226,17 @@ pub fn Driver.open(settings: Settings, baud: u32) -> Driver<receive_size, send_s
 // Call this from the port's interrupt handler. A call with nothing to do is harmless.
 pub fn Driver.on_interrupt(edit self) uses Uart {
   claim terminates
+  claim Uart.read_status.calls.size == 1
+
+  // It moves all that it can in both directions, in order, and no more than the port's queues
+  // allow.
   claim @unread() == (old self).unread() + taken_from_port()
   claim @position() == (old self).position()
   claim given_to_port() + @unsent() == (old self).unsent()
+  claim every Uart.read_status returned found { @moved_all_it_could(old self, found) }
+  claim every Uart.read_status returned found { @pauses_only_if_full(old self, found) }
+
+  // It makes a speed change that's waiting, once there's nothing left to send.
   claim @requested_divisor() == (old self).requested_divisor()
   claim before Uart.write_line(chosen, _) {
     is_wire_idle() and (old self).unsent() == [] and chosen == old @sender.next_divisor
@@ -221,52 +248,22 @@ pub fn Driver.on_interrupt(edit self) uses Uart {
     not @is_changing_speed()
   }
 
-  // It moves all that it can in both directions, and no more than the port's queues allow.
-  claim Uart.read_status.calls.size == 1
-  claim every Uart.read_status returned found {
-    Uart.read_data.calls.size == min((old self).entries_due(found), (old self).receive_room())
-      and given_to_port().size
-        == if @may_send(found) {
-          min((old self).unsent().size, queue_places - bytes_queued(found))
-        } else {
-          0
-        }
-  }
-
-  // A late interrupt lowers the trigger level, even if the buffer has no room for what it finds.
-  claim if not old @receiver.is_paused {
-    every Uart.read_status returned found {
-      leaves_room((old self).lateness(entries_waiting(found)), @trigger_level())
-    }
-  }
-
+  // It learns from what it finds, unless a new speed starts the tuning afresh.
+  claim every Uart.read_status returned found { @leaves_room_for_delay(old self, found) }
+  claim @receiver.excused <= max((old self).excused() - Uart.read_data.calls.size, 0)
   claim if Uart.write_line never called {
     last Uart.read_status returned found and @is_tuned(old self, found)
+  } else {
+    @has_fresh_tuning()
   }
-
-  // Only entries that don't fit start a pause.
-  claim every Uart.read_status returned found {
-    @receiver.is_paused
-      == (old @receiver.is_paused or (old self).entries_due(found) > (old self).receive_room())
-  }
-
-  claim if Uart.write_line.calls.size > 0 { @has_fresh_tuning() }
-  claim @receiver.excused <= max((old self).excused() - Uart.read_data.calls.size, 0)
 
   // It doesn't starve the caller. Only a new speed, by lowering the level, can bring it right back.
   claim if Uart.write_line never called {
     every Uart.read_status returned found { not @is_still_interrupted(found) }
   }
 
-  claim every Uart.read_status returned found {
-    @is_holding_peer_off()
-      == if (old self).is_holding_peer_off() {
-        not @may_release_peer() or entries_left(found) > 0
-      } else {
-        @is_at_stop_mark()
-      }
-  }
-
+  // It keeps to flow control in both directions.
+  claim every Uart.read_status returned found { @follows_both_marks(old self, found) }
   claim every Uart.read_status returned found { @waits_if_cts_is_off(found) }
 
   status = Uart.read_status()
@@ -284,31 +281,20 @@ pub fn Driver.read(edit self, edit buffer: [u8]) -> Received uses Uart {
   claim if result is :bytes(count) { count <= buffer.size and (count > 0 or buffer.is_empty()) }
   claim if result is :fault(fault) { fault.position == (old self).position() }
   claim @position() == (old self).position() + bytes_in(result)
+
+  // It moves no bytes to or from the port, and only looks at it to end a pause or let the peer
+  // send.
   claim Uart.read_data never called and Uart.write_data never called
   claim identical(@sender, old @sender) and identical(@receiver.tuner, old @receiver.tuner)
   claim @receiver.excused == old @receiver.excused
-
-  // One free place is enough to end a pause.
-  claim @receiver.is_paused == (old @receiver.is_paused and @receive_room() == 0)
-  claim if @receiver.is_paused == old @receiver.is_paused {
-    @receiver.backlog == old @receiver.backlog
-  } else {
-    @has_counted_backlog()
-  }
-
-  // It only looks at the port to end a pause, or to let the peer send.
+  claim @ends_pause_if_room(old self)
   claim Uart.read_status.calls.size <= 1
   claim if @receiver.is_paused == old @receiver.is_paused and not (old self).is_holding_peer_off() {
     Uart.read_status never called
   }
 
   // Once there's a speed and room, the peer only has to wait for entries that this call saw.
-  claim if (old self).is_holding_peer_off() and @may_release_peer() {
-    last Uart.read_status returned found and @is_holding_peer_off() == (entries_waiting(found) > 0)
-  } else {
-    Uart.write_rts never called
-  }
-
+  claim @released_peer_if_clear(old self)
   claim if @is_holding_peer_off() and @sender.divisor is not none and @unread() == [] {
     last Uart.read_status returned found
       and entries_waiting(found) > 0
@@ -326,9 +312,13 @@ pub fn Driver.write(edit self, bytes: [u8]) -> Size uses Uart {
 
   claim result == min(bytes.size, room)
   claim given_to_port() + @unsent() == (old self).unsent() + bytes[..result]
+
+  // It leaves receiving, RTS and the speed alone.
   claim Uart.read_data never called and identical(@receiver, old @receiver)
-  claim @sender.next_divisor == old @sender.next_divisor
   claim Uart.write_rts never called
+  claim @sender.next_divisor == old @sender.next_divisor
+
+  // Only a look at CTS starts or ends a wait for it.
   claim every Uart.read_status returned found { @waits_if_cts_is_off(found) }
   claim if Uart.read_status never called {
     @is_waiting_for_cts() == (old self).is_waiting_for_cts()
@@ -354,24 +344,12 @@ pub fn Driver.cancel_sending(edit self) -> Size uses Uart {
   claim @requested_divisor() == (old self).requested_divisor()
   claim before Uart.write_line(chosen, _) { is_wire_idle() and chosen == old @sender.next_divisor }
   claim if (old self).is_changing_speed() { @changed_speed_if_idle([]) }
-
-  claim Uart.read_data never called and @unread() == (old self).unread()
-  claim @position() == (old self).position() and @receiver.excused == old @receiver.excused
-  claim @only_released_peer_for_first_speed(old self)
-  claim if Uart.write_line.calls.size > 0 {
-    @has_fresh_tuning() and @receiver.is_paused == old @receiver.is_paused
-  } else {
-    identical(@receiver, old @receiver)
-  }
+  claim @only_told_receiver_of_new_speed(old self)
 
   count = @sender.cancel()
 
   // If this were left to an interrupt, a `write` that came first would be refused.
-  if @is_changing_speed() {
-    status = Uart.read_status()
-    @send_or_change_speed(status, uart.received_count(status))
-  }
-
+  if @is_changing_speed() { @try_new_speed() }
   @update_causes()
   count
 }
@@ -397,20 +375,11 @@ pub fn Driver.set_speed(edit self, baud: u32) fails UnreachableSpeed uses Uart {
   }
 
   claim given_to_port() + @unsent() == (old self).unsent()
-  claim Uart.read_data never called and @unread() == (old self).unread()
-  claim @position() == (old self).position() and @receiver.excused == old @receiver.excused
-  claim if Uart.write_line.calls.size > 0 {
-    @has_fresh_tuning() and @receiver.is_paused == old @receiver.is_paused
-  } else {
-    identical(@receiver, old @receiver)
-  }
-
-  claim @only_released_peer_for_first_speed(old self)
   claim every Uart.read_status returned found { @waits_if_cts_is_off(found) }
+  claim @only_told_receiver_of_new_speed(old self)
 
   @sender.request_speed(divisor_for(@settings, baud))
-  status = Uart.read_status()
-  @send_or_change_speed(status, uart.received_count(status))
+  @try_new_speed()
   @update_causes()
 }
 
@@ -424,6 +393,7 @@ pub fn Driver.has_finished_sending(self) -> Bool uses Uart {
   @sender.has_finished()
 }
 
+// A speed change is waiting for bytes to leave, and `write` accepts none until it has been made.
 pub fn Driver.is_changing_speed(self) -> Bool { @sender.next_divisor is not none }
 
 // The driver has turned RTS off, to make the peer wait.
@@ -462,6 +432,13 @@ fn stop_mark_for(settings: Settings, receive_size: Size) -> Size? {
   receive_size - allowance
 }
 
+// Does for the sender what an interrupt would, so that a change needn't wait for one.
+fn Driver.try_new_speed(edit self) {
+  status = Uart.read_status()
+  @send_or_change_speed(status, uart.received_count(status))
+}
+
+// `waiting` is the number of entries in the port, which are a backlog if the speed changes.
 fn Driver.send_or_change_speed(edit self, status: u16, waiting: EntryCount) {
   require uart.unsent_count(status) <= uart.queue_size
 
@@ -469,6 +446,7 @@ fn Driver.send_or_change_speed(edit self, status: u16, waiting: EntryCount) {
   if has_new_speed { @receiver.note_new_speed(waiting) }
 }
 
+// This takes the two parts, since `open` needs it before the whole driver keeps its claims.
 fn needed_causes<receive_size, send_size>(
   receiver: Receiver<receive_size>,
   sender: Sender<send_size>,

@@ -22,12 +22,31 @@ spec fn Driver.is_ready_if_rts_is_on(self) -> Bool {
   @is_holding_peer_off() or (@sender.divisor is not none and @receive_room() > flow.allowance)
 }
 
-// If this call set the first speed, it turned RTS on by the usual rule. Otherwise it left it alone.
-spec fn Driver.only_released_peer_for_first_speed(
+// Opening has turned RTS on if it set the speed and the port held nothing, and otherwise off.
+spec fn Driver.has_set_first_rts(self) -> Bool {
+  last Uart.read_status returned found
+    and @is_holding_peer_off() == (entries_waiting(found) > 0 or @is_changing_speed())
+    and last_rts_written() == not @is_holding_peer_off()
+}
+
+// RTS goes off at the stop mark. It comes on at half of it, if the call left nothing in the port.
+spec fn Driver.follows_both_marks(
   self,
   before: Driver<receive_size, send_size>,
+  status: u16,
 ) -> Bool {
-  if before.sender.divisor is none and before.is_holding_peer_off() and @may_release_peer() {
+  @is_holding_peer_off()
+    == if before.is_holding_peer_off() {
+      not @may_release_peer() or entries_left(status) > 0
+    } else {
+      @is_at_stop_mark()
+    }
+}
+
+// If the peer could be let go, this call looked at the port, and turned RTS on unless that held
+// entries. Otherwise it left RTS alone.
+spec fn Driver.released_peer_if_clear(self, before: Driver<receive_size, send_size>) -> Bool {
+  if before.is_holding_peer_off() and @may_release_peer() {
     last Uart.read_status returned found and @is_holding_peer_off() == (entries_waiting(found) > 0)
   } else {
     Uart.write_rts never called

@@ -25,3 +25,25 @@ spec fn Driver.changed_speed_if_idle(self, held: [u8]) -> Bool {
     and @is_changing_speed() == (held != [] or not shows_all_sent(status))
     and Uart.write_line.calls.size == if @is_changing_speed() { 0 } else { 1 }
 }
+
+// What has been received is as it was. A new speed starts the tuning afresh, and only the first
+// turns RTS on, by the usual rule. With no new speed, nothing about the receiver changes.
+spec fn Driver.only_told_receiver_of_new_speed(
+  self,
+  before: Driver<receive_size, send_size>,
+) -> Bool {
+  Uart.read_data never called
+    and @unread() == before.unread()
+    and @position() == before.position()
+    and @receiver.excused == before.receiver.excused
+    and (if before.sender.divisor is none {
+      @released_peer_if_clear(before)
+    } else {
+      Uart.write_rts never called
+    })
+    and if Uart.write_line.calls.size > 0 {
+      @has_fresh_tuning() and @receiver.is_paused == before.receiver.is_paused
+    } else {
+      identical(@receiver, before.receiver)
+    }
+}

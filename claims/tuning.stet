@@ -12,6 +12,16 @@ spec fn Driver.lateness(self, found: Int) -> Int {
   @receiver.tuner.lateness(found, @receiver.backlog, taken_before_silence())
 }
 
+// A late interrupt lowers the trigger level, even if the buffer has no room for what it finds.
+spec fn Driver.leaves_room_for_delay(
+  self,
+  before: Driver<receive_size, send_size>,
+  status: u16,
+) -> Bool {
+  before.receiver.is_paused
+    or leaves_room(before.lateness(entries_waiting(status)), @trigger_level())
+}
+
 // Every batch is learned from, and nothing else is. A backlog only applies to one of them.
 spec fn Driver.is_tuned(self, before: Driver<receive_size, send_size>, status: u16) -> Bool {
   due = before.entries_due(status)
