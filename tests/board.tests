@@ -195,6 +195,12 @@ pub fn boot_loaders_port(unsent: Size, divisor: uart.Divisor = 12) -> Simulator 
   port
 }
 
+// The port, as its last user would have left it after setting RTS.
+pub fn port_with_rts(is_on: Bool, take port: Simulator = Simulator.new()) -> Simulator {
+  with Uart = edit port { Uart.write_rts(is_on) }
+  port
+}
+
 // 0, 1, 2 and so on, so that a byte that's out of place is noticed.
 pub fn counting(size: Size) -> List<u8> { List.filled_by(size, at => u8.wrap(at)) }
 

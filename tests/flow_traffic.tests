@@ -2,8 +2,8 @@
 
 import random
 import serialport { FlowControl, Level, Settings }
-import ../uart { Parity, Uart }
-import ./board { SizedBoard, boot_loaders_port, counting, settings }
+import ../uart { Parity }
+import ./board { SizedBoard, boot_loaders_port, counting, port_with_rts, settings }
 
 // No test here asks for this speed, so the port only has it until the driver first sets one.
 const boot_divisor: uart.Divisor = 3
@@ -97,8 +97,8 @@ test "holding the peer off never makes an interrupt seem later than it was" (see
 test "whatever happens while opening waits, RTS is off until a speed is set, and then comes on" (
   seed: u64,
 ) {
-  var rng = random.new(seed +% u64(each(0..10))), port = boot_loaders_port(16, boot_divisor)
-  with Uart = edit port { Uart.write_rts(rng.below(2) == 0) }
+  var rng = random.new(seed +% u64(each(0..10)))
+  var port = port_with_rts(rng.below(2) == 0, boot_loaders_port(16, boot_divisor))
 
   // The peer may be sending already, and may take a while to stop.
   port.peer_obeys_rts(rng.below(30))

@@ -2,9 +2,10 @@
 
 import random
 import serialport { Driver, FlowControl, Level, Settings }
-import ../simulator { Simulator }
 import ../uart { Uart }
-import ./board { Board, LargeBoard, SizedBoard, buffer_size, counting, flow_settings, settings }
+import ./board {
+  Board, LargeBoard, SizedBoard, buffer_size, counting, flow_settings, port_with_rts, settings,
+}
 
 const even_parity = Settings { ..settings, parity: :even }
 
@@ -81,7 +82,7 @@ test "whatever is under way, handing over drops nothing and doesn't leave the pe
   seed: u64,
   highest_level: Level,
 ) {
-  var rng = random.new(seed), port = Simulator.new(), written = List<u8>(), frames = 0
+  var rng = random.new(seed), written = List<u8>(), frames = 0
   allowance = 1 + rng.below(buffer_size - 1)
   plain = Settings { ..settings, highest_level }
   with_flow = Settings { ..plain, flow_control: FlowControl { allowance } }
@@ -89,7 +90,7 @@ test "whatever is under way, handing over drops nothing and doesn't leave the pe
   second = Settings { ..each(plain, with_flow), parity: :even }
 
   // A driver without flow control leaves this on, so that the peer can send.
-  with Uart = edit port { Uart.write_rts(true) }
+  var port = port_with_rts(true)
   port.peer_obeys_rts(allowance)
   var board = Board.with_port(port, first)
 

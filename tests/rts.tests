@@ -4,7 +4,8 @@ import serialport { Driver, FlowControl, InvalidAllowance, Level, Settings }
 import ../simulator { Simulator }
 import ../uart { Uart }
 import ./board {
-  LargeBoard, Report, SizedBoard, boot_loaders_port, counting, flow_settings, settings,
+  LargeBoard, Report, SizedBoard, boot_loaders_port, counting, flow_settings, port_with_rts,
+  settings,
 }
 
 fn allowing(allowance: Int) -> Settings {
@@ -139,8 +140,7 @@ test "a refusal names the allowance and its range" {
 
 test "opening turns RTS on if the port holds nothing, and otherwise leaves that to an interrupt" {
   held = each(0, 1, 12)
-  var port = Simulator.new()
-  with Uart = edit port { Uart.write_rts(each(true, false)) }
+  var port = port_with_rts(each(true, false))
   port.peer_sends(counting(held))
   port.advance(120)
   var board = LargeBoard.with_port(port, flow_settings)
@@ -153,9 +153,7 @@ test "opening turns RTS on if the port holds nothing, and otherwise leaves that 
 
 // A port that's opened while 16 bytes are leaving at 9,600 baud, and whose peer has 1,000 to send.
 fn opened_while_sending(was_rts_on: Bool = false) -> LargeBoard {
-  var port = boot_loaders_port(16)
-  with Uart = edit port { Uart.write_rts(was_rts_on) }
-  var board = LargeBoard.with_port(port, flow_settings)
+  var board = LargeBoard.with_port(port_with_rts(was_rts_on, boot_loaders_port(16)), flow_settings)
   board.uart.peer_obeys_rts(17)
   board.uart.peer_sends(counting(1000))
   board
@@ -194,9 +192,7 @@ test "the peer is let go by whichever call sets the first speed" {
 
 test "without flow control, RTS stays as it was" {
   was_on = each(true, false)
-  var port = boot_loaders_port(each(0, 16))
-  with Uart = edit port { Uart.write_rts(was_on) }
-  var board = LargeBoard.with_port(port)
+  var board = LargeBoard.with_port(port_with_rts(was_on, boot_loaders_port(each(0, 16))))
   board.uart.peer_sends(counting(300))
   board.run(3000)
   expect board.uart.is_rts_on == was_on and not board.driver.is_holding_peer_off()

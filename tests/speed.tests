@@ -137,16 +137,10 @@ test "what the port holds when cancelling sets a speed is kept, and isn't taken 
 }
 
 test "opening lets a boot loader's last bytes finish at their own speed" {
-  var port = Simulator.new()
-  with Uart = edit port {
-    Uart.write_line(3, :no_parity)
-    for byte in "boot".bytes { Uart.write_data(byte) }
-  }
-
-  var board = Board.with_port(port)
+  var board = Board.with_port(boot_loaders_port(4, divisor: 3))
   board.write_all("main")
   board.settle()
-  expect board.uart.departures == sent_at(3, "boot") + sent_at(1, "main")
+  expect board.uart.departures == sent_at(3, counting(4)) + sent_at(1, "main")
 }
 
 test "the tolerance is 2% unless the caller chooses another" with Uart = Simulator.new() {

@@ -2,9 +2,8 @@
 
 import random
 import serialport { Level, Settings }
-import ../simulator { Departure, Frame, Simulator }
-import ../uart { Uart }
-import ./board { Board, buffer_size, flow_settings, settings }
+import ../simulator { Departure, Frame }
+import ./board { Board, buffer_size, flow_settings, port_with_rts, settings }
 
 table Speed | baud: u32 | divisor: u16 {
   slow      | 9600      | 12
@@ -84,9 +83,7 @@ fn take_step(edit board: Board, edit promised: Promised, step: Step) {
 // Runs the steps, and compares what the application saw with what happened on the wires.
 fn checked_run(steps: [Step], highest_level: Level = 14, chosen: Settings = settings) -> Board {
   // A driver without flow control leaves this on, so that a peer that obeys it can still send.
-  var port = Simulator.new()
-  with Uart = edit port { Uart.write_rts(true) }
-
+  port = port_with_rts(true)
   var board = Board.with_port(port, Settings { ..chosen, highest_level }), promised = Promised {}
   var sent_with_cts_on = 0
   obeys_cts = chosen.flow_control is not none
