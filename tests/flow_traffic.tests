@@ -4,6 +4,7 @@ import random
 import serialport { FlowControl, Level, Settings }
 import ../uart { Parity }
 import ./board { SizedBoard, boot_loaders_port, counting, port_with_rts, settings }
+import ./late_traffic { LateTraffic }
 
 // No test here asks for this speed, so the port only has it until the driver first sets one.
 const boot_divisor: uart.Divisor = 3
@@ -23,7 +24,7 @@ fn RtsModel.check<n>(edit self, edit board: SizedBoard<n>) {
 }
 
 // Runs a peer that keeps within the allowance, and a reader that's often far behind.
-fn checked_run<n>(
+fn run_with_slow_reader<n>(
   seed: u64,
   highest_level: Level,
   parity: Parity,
@@ -33,22 +34,17 @@ fn checked_run<n>(
   allowance = 1 + rng.below(n - 1)
   flow_control = FlowControl { allowance }
   var board = SizedBoard<n>.new(Settings { ..settings, parity, highest_level, flow_control })
-  var model = RtsModel { stop_mark: n - allowance }, frames = 0, read_period = 1
-  longest_delay = bytes_late * board.uart.frame_bits()
+  var model = RtsModel { stop_mark: n - allowance }, read_period = 1
+  var traffic = LateTraffic {
+    longest_delay: bytes_late * board.uart.frame_bits(),
+    has_breaks: true,
+  }
+
   board.uart.peer_obeys_rts(allowance)
   for _ in 0..80 {
     match rng.below(14) {
-      0..=2 => for byte in counting(rng.below(150)) {
-        board.uart.peer_sends_frame(if byte == 20 { :line_break } else { :byte(byte) })
-        frames += 1
-      }
-      3 => board.uart.peer_pauses(rng.below(120))
-      4 => _ = board.write(counting(rng.below(40)))
-      5 => board.uart.peer_sets_cts(not board.uart.is_cts_on)
-      6 => if rng.below(4) == 0 { board.change_speed() }
-      7 => board.latency = longest_delay
-      8 => board.latency = rng.below(longest_delay + 1)
-      9 => board.latency = 0
+      0..=8 => traffic.act(edit board, edit rng)
+      9 => board.uart.peer_sets_cts(not board.uart.is_cts_on)
       10 => board.uart.peer_obeys_rts(allowance)
       11 => board.uart.peer_obeys_rts(rng.below(allowance + 1))
       else => read_period = 1 + rng.below(600)
@@ -68,10 +64,8 @@ fn checked_run<n>(
   }
 
   board.uart.peer_sets_cts(true)
-  board.settle()
-  expect board.uart.arrivals.size == frames and board.uart.is_rts_on
-  expect board.uart.arrivals.all(arrival => not arrival.was_lost)
-  expect board.reports == board.expected_reports()
+  traffic.expect_nothing_lost(edit board)
+  expect board.uart.is_rts_on
   board
 }
 
@@ -80,13 +74,13 @@ test "however slowly the caller reads, a peer that keeps within the allowance lo
   highest_level: Level,
   parity: Parity,
 ) {
-  _ = checked_run<16>(seed, highest_level, parity, bytes_late: 14 - highest_level)
-  _ = checked_run<32>(seed, highest_level, parity, bytes_late: 14 - highest_level)
+  _ = run_with_slow_reader<16>(seed, highest_level, parity, bytes_late: 14 - highest_level)
+  _ = run_with_slow_reader<32>(seed, highest_level, parity, bytes_late: 14 - highest_level)
 }
 
 test "holding the peer off never makes an interrupt seem later than it was" (seed: u64) {
   bytes_late = each(0, 1, 2)
-  var board = checked_run<32>(seed, 14, :no_parity, bytes_late)
+  var board = run_with_slow_reader<32>(seed, 14, :no_parity, bytes_late)
 
   // This stream is too short for a remembered delay to fade.
   board.latency = 0

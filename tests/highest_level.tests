@@ -5,6 +5,7 @@ import serialport { Level, Settings }
 import ../simulator { Simulator }
 import ../uart
 import ./board { LargeBoard, SizedBoard, counting, settings }
+import ./late_traffic { LateTraffic }
 
 fn capped_at(highest_level: Level) -> LargeBoard {
   LargeBoard.new(Settings { ..settings, highest_level })
@@ -104,24 +105,15 @@ test "no delay within 14 less the highest level loses anything, however sudden i
   // These are the smallest buffers that a caller can choose.
   var rng = random.new(seed)
   var board = SizedBoard<16>.new(Settings { ..settings, parity, highest_level })
-  longest_delay = (14 - highest_level) * board.uart.frame_bits()
+  var traffic = LateTraffic { longest_delay: (14 - highest_level) * board.uart.frame_bits() }
   for _ in 0..60 {
-    match rng.below(10) {
-      0..=2 => board.uart.peer_sends(counting(rng.below(150)))
-      3 => board.uart.peer_pauses(rng.below(120))
-      4 => _ = board.write(counting(rng.below(40)))
-      5 => if rng.below(4) == 0 { board.change_speed() }
-      6 => board.latency = longest_delay
-      7 => board.latency = rng.below(longest_delay + 1)
-      else => board.latency = 0
-    }
-
+    // A delay is only sudden after prompt interrupts, so there are more of those here.
+    if rng.below(10) == 0 { board.latency = 0 } else { traffic.act(edit board, edit rng) }
     board.keep_up(rng.below(400))
   }
 
-  board.settle()
-  expect board.faults() == [] and board.reports == board.expected_reports()
-  expect board.peak_level <= highest_level
+  traffic.expect_nothing_lost(edit board)
+  expect board.faults() == [] and board.peak_level <= highest_level
 }
 
 test "the longest of those delays loses nothing when it's the first that the driver has seen" {

@@ -81,7 +81,7 @@ fn take_step(edit board: Board, edit promised: Promised, step: Step) {
 }
 
 // Runs the steps, and compares what the application saw with what happened on the wires.
-fn checked_run(steps: [Step], highest_level: Level = 14, chosen: Settings = settings) -> Board {
+fn run_and_compare(steps: [Step], highest_level: Level = 14, chosen: Settings = settings) -> Board {
   // A driver without flow control leaves this on, so that a peer that obeys it can still send.
   port = port_with_rts(true)
   var board = Board.with_port(port, Settings { ..chosen, highest_level }), promised = Promised {}
@@ -110,22 +110,22 @@ fn checked_run(steps: [Step], highest_level: Level = 14, chosen: Settings = sett
 }
 
 test "whatever happens, the application sees what happened on the wires" (steps: List<Step>) {
-  _ = checked_run(steps)
+  _ = run_and_compare(steps)
 }
 
-test "so it does with any highest level, which is never passed" (
+test "with any highest level, the application sees what happened, and the level is never passed" (
   steps: List<Step>,
   highest_level: Level,
 ) {
-  _ = checked_run(steps, highest_level)
+  _ = run_and_compare(steps, highest_level)
 }
 
-test "so it does with flow control, whether or not the peer obeys RTS" (
+test "with flow control, the application sees what happened, whether or not the peer obeys RTS" (
   steps: List<Step>,
   frames_to_stop: u8?,
 ) {
   first: List<Step> = if frames_to_stop is some(frames) { [:peer_obeys_rts(frames)] } else { [] }
-  _ = checked_run(first + steps, chosen: flow_settings)
+  _ = run_and_compare(first + steps, chosen: flow_settings)
 }
 
 fn random_step(edit rng: random.Rng) -> Step {
@@ -145,36 +145,55 @@ fn random_step(edit rng: random.Rng) -> Step {
   }
 }
 
+// The kinds of step that only some long runs have, and how rarely each comes.
+table Extra      | one_in: Int {
+  cts_changes    | 10
+  peer_obeys_rts | 100
+  cancelling     | 10
+}
+
+fn random_extra_step(edit rng: random.Rng, extra: Extra) -> Step {
+  match extra {
+    :cts_changes => :peer_sets_cts(rng.below(2) == 0)
+    :peer_obeys_rts => :peer_obeys_rts(u8(rng.below(60)))
+    :cancelling => :cancel_sending
+  }
+}
+
 // Generated lists are short, and seldom fill a buffer.
-test "the same holds in long runs, which have many losses" {
-  var rng = random.new(each(0..20)), steps = List<Step>()
-  for _ in 0..2000 { steps.push(random_step(edit rng)) }
-  board = checked_run(steps, highest_level: each(Level(14), 4))
-  expect board.faults().count(report => report.event is :fault(:overrun)) >= 10
-  expect board.bytes_read().size >= 1000 and board.bytes_sent().size >= 500
-}
-
-test "and in long runs with flow control, where CTS comes and goes" {
-  var rng = random.new(each(0..20)), steps = List<Step>()
+fn long_run(
+  seed: Int,
+  extras: [Extra],
+  highest_level: Level = 14,
+  chosen: Settings = settings,
+) -> Board {
+  var rng = random.new(seed), steps = List<Step>()
   for _ in 0..2000 {
-    if rng.below(10) == 0 { steps.push(:peer_sets_cts(rng.below(2) == 0)) }
-    if rng.below(100) == 0 { steps.push(:peer_obeys_rts(u8(rng.below(60)))) }
+    for extra in extras {
+      if rng.below(extra.one_in) == 0 { steps.push(random_extra_step(edit rng, extra)) }
+    }
+
     steps.push(random_step(edit rng))
   }
 
-  board = checked_run(steps, chosen: flow_settings)
-  expect board.faults().count(report => report.event is :fault(:overrun)) >= 10
+  board = run_and_compare(steps, highest_level, chosen)
   expect board.bytes_read().size >= 1000 and board.bytes_sent().size >= 500
+  board
 }
 
-test "and in long runs where the application cancels, with or without flow control" {
-  var rng = random.new(each(0..20)), steps = List<Step>()
-  for _ in 0..2000 {
-    if rng.below(10) == 0 { steps.push(:peer_sets_cts(rng.below(2) == 0)) }
-    if rng.below(10) == 0 { steps.push(:cancel_sending) }
-    steps.push(random_step(edit rng))
-  }
+fn overruns(board: Board) -> Int {
+  board.faults().count(report => report.event is :fault(:overrun))
+}
 
-  board = checked_run(steps, chosen: each(settings, flow_settings))
-  expect board.bytes_read().size >= 1000 and board.bytes_sent().size >= 500
+test "in a long run with many losses, the application sees what happened on the wires" {
+  expect overruns(long_run(each(0..20), [], highest_level: each(Level(14), 4))) >= 10
+}
+
+test "in a long run where CTS comes and goes, the application sees what happened on the wires" {
+  expect overruns(long_run(each(0..20), [:cts_changes, :peer_obeys_rts], chosen: flow_settings))
+    >= 10
+}
+
+test "in a long run with cancelling, the application sees what happened on the wires" {
+  _ = long_run(each(0..20), [:cts_changes, :cancelling], chosen: each(settings, flow_settings))
 }
