@@ -19,19 +19,19 @@ test "sending finishes with the last stop bit" {
   expect_to_finish_in_160_bits(edit board)
 }
 
-test "after cancelling, it finishes when the bytes in the port have left" {
+test "after cancelling, sending finishes when the bytes in the port have left" {
   var board = LargeBoard.new()
   expect board.write(counting(100)) == 100
   expect board.cancel_sending() == 84
   expect_to_finish_in_160_bits(edit board)
 }
 
-test "it waits for bytes that the port had before opening" {
+test "sending hasn't finished until the bytes that the port had before opening have left" {
   var board = LargeBoard.with_port(boot_loaders_port(16, divisor: each(uart.Divisor(1), 12)))
   expect_to_finish_in_160_bits(edit board)
 }
 
-test "it hasn't finished while CTS holds bytes up, until they're cancelled" {
+test "sending hasn't finished while CTS holds bytes up, until they're cancelled" {
   var board = LargeBoard.new(flow_settings)
   expect board.write("abc") == 3
   board.run(2000)

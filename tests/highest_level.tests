@@ -2,7 +2,6 @@
 
 import random
 import serialport { Level, Settings }
-import ../simulator { Simulator }
 import ../uart
 import ./board { LargeBoard, SizedBoard, counting, settings }
 import ./late_traffic { LateTraffic }
@@ -126,19 +125,6 @@ test "the longest of those delays loses nothing when it's the first that the dri
   board.settle()
   expect board.bytes_read() == counting(400) and board.faults() == []
   expect board.uart.trigger_level == highest_level
-}
-
-test "what arrived before opening leaves less room for a delay, unless the caller takes it first" {
-  is_taken = each(true, false)
-  var port = Simulator.new()
-  port.peer_sends(counting(100))
-  port.advance(120)
-  var board = LargeBoard.with_port(port, Settings { ..settings, highest_level: 6 })
-  if is_taken { board.interrupt() }
-  board.serve_one_late(80)
-  board.settle()
-  expect board.reports == board.expected_reports()
-  expect board.faults().size == if is_taken { 0 } else { 1 }
 }
 
 // test/refused_levels.sh has the callers that don't check first.

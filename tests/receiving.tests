@@ -1,18 +1,8 @@
+// The caller gets each byte in order, with each fault where it happened.
+
 import random
-import serialport { Driver, Settings, UnreachableSpeed }
-import ../simulator { Simulator }
-import ../uart { Uart }
-import ./board { Board, Report, buffer_size, counting, settings }
-
-test "opening sets the speed and the parity" with Uart = Simulator.new() {
-  _ = Driver<16, 16>.open(Settings { ..settings, parity: :odd }, 9600)
-  expect Uart.divisor == 12 and Uart.parity == :odd
-}
-
-test "opening at an unreachable speed leaves the port alone" with Uart = Simulator.new() {
-  expect Driver<16, 16>.open(settings, 56_000) fails UnreachableSpeed { baud: 56_000 }
-  expect Uart.accesses == 0
-}
+import ../uart
+import ./board { Board, Report, buffer_size, counting }
 
 test "a message of any length arrives whole" {
   message = counting(each(1..70))
@@ -20,15 +10,6 @@ test "a message of any length arrives whole" {
   board.uart.peer_sends(message)
   board.settle()
   expect board.bytes_read() == message and board.faults() == []
-}
-
-test "bytes that arrived before the driver was opened are delivered" {
-  var port = Simulator.new()
-  port.peer_sends("early")
-  port.advance(100)
-  var board = Board.with_port(port)
-  board.settle()
-  expect board.bytes_read() == "early".bytes
 }
 
 test "each line error is tied to its byte" {

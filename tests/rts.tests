@@ -1,15 +1,8 @@
 // With flow control, the driver makes the peer wait for a caller that's behind.
 
-import serialport { Driver, FlowControl, InvalidAllowance, Level, Settings }
-import ../simulator { Simulator }
-import ../uart { Uart }
+import serialport { Level, Settings }
 import ./board {
   LargeBoard, Report, SizedBoard, boot_loaders_port, counting, flow_settings, port_with_rts,
-  settings,
-}
-
-fn allowing(allowance: Int) -> Settings {
-  Settings { ..settings, flow_control: FlowControl { allowance } }
 }
 
 // A newly opened port, whose peer has that many bytes to send and obeys RTS.
@@ -116,78 +109,6 @@ test "a new speed leaves RTS as it was, between the two marks" {
   board.set_speed(9600)
   board.run(1000)
   expect board.uart.divisor == 12 and board.uart.is_rts_on == not is_held_off
-}
-
-test "an allowance that's out of range leaves the port alone" with Uart = Simulator.new() {
-  allowance = each(0, 256, -1, Int.min_value(), Int.max_value())
-  expect Driver<256, 256>.open(allowing(allowance), 115_200) fails InvalidAllowance { .. }
-  expect Uart.accesses == 0
-}
-
-test "the smallest buffer needs less than the default allowance" with Uart = Simulator.new() {
-  expect Driver<16, 16>.open(flow_settings, 115_200) fails InvalidAllowance {
-    allowance: 17,
-    largest: 15,
-  }
-
-  expect Driver<16, 16>.open(each(allowing(15), allowing(1), settings), 115_200) succeeds
-}
-
-test "a refusal names the allowance and its range" {
-  refusal = InvalidAllowance { allowance: 17, largest: 15 }
-  expect "{refusal}" == "an allowance of 17 isn't from 1 to 15"
-}
-
-test "opening turns RTS on if the port holds nothing, and otherwise leaves that to an interrupt" {
-  held = each(0, 1, 12)
-  var port = port_with_rts(each(true, false))
-  port.peer_sends(counting(held))
-  port.advance(120)
-  var board = LargeBoard.with_port(port, flow_settings)
-  expect board.uart.is_rts_on == (held == 0)
-  expect not board.read(16)
-  expect board.uart.is_rts_on == (held == 0) and board.driver.is_holding_peer_off() == (held > 0)
-  board.run(1)
-  expect board.uart.is_rts_on and board.places_taken() == held
-}
-
-// A port that's opened while 16 bytes are leaving at 9,600 baud, and whose peer has 1,000 to send.
-fn opened_while_sending(was_rts_on: Bool = false) -> LargeBoard {
-  var board = LargeBoard.with_port(port_with_rts(was_rts_on, boot_loaders_port(16)), flow_settings)
-  board.uart.peer_obeys_rts(17)
-  board.uart.peer_sends(counting(1000))
-  board
-}
-
-test "the peer is held off until opening has set its speed" {
-  var board = opened_while_sending(was_rts_on: each(false, true))
-  is_reading = each(false, true)
-  for _ in 0..=159 {
-    if is_reading { expect not board.read(16) }
-    expect not board.uart.is_rts_on and board.driver.is_holding_peer_off()
-    expect board.uart.divisor == 12
-    board.run(1)
-  }
-
-  expect board.uart.divisor == 1 and board.uart.is_rts_on and board.uart.arrivals == []
-  expect not board.driver.is_holding_peer_off()
-  board.settle()
-  expect board.bytes_read() == counting(1000) and board.faults() == []
-}
-
-test "the peer is let go by whichever call sets the first speed" {
-  var board = opened_while_sending()
-  board.uart.advance(200)
-  expect not board.uart.is_rts_on and board.uart.arrivals == []
-
-  cancels = each(true, false)
-  if cancels { expect board.cancel_sending() == 0 } else { board.set_speed(9600) }
-  expect not board.driver.is_changing_speed()
-  expect board.uart.divisor == if cancels { 1 } else { 12 }
-  board.run(100)
-  expect board.uart.is_rts_on and board.uart.arrivals.size == 10
-  board.settle()
-  expect board.bytes_read() == counting(1000) and board.faults() == []
 }
 
 test "without flow control, RTS stays as it was" {

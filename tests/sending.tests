@@ -1,3 +1,5 @@
+// The bytes that the driver accepts leave in order.
+
 import ./board { Board, counting }
 
 test "a message of any length is sent whole" {

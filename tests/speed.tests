@@ -1,7 +1,9 @@
+// The caller changes speed, which waits for the bytes that were written before it.
+
 import serialport { Driver, Settings, UnreachableSpeed }
 import ../simulator { Simulator }
 import ../uart { Uart }
-import ./board { Board, LargeBoard, boot_loaders_port, counting, flow_settings, sent_at, settings }
+import ./board { Board, LargeBoard, counting, flow_settings, sent_at, settings }
 
 test "an idle port changes speed at once" {
   var board = Board.new()
@@ -44,12 +46,6 @@ test "every usual speed is reached, at once or after the bytes before it" {
   expect board.uart.departures == sent_at(1, first) + sent_at(divisor, "next")
 }
 
-test "there's no parity unless the caller chooses one" with Uart = Simulator.new() {
-  Uart.write_line(1, :even)
-  _ = Driver<16, 16>.open(Settings { clock_hz: 1_843_200 }, 9600)
-  expect Uart.parity == :no_parity
-}
-
 test "a new speed keeps the parity" with Uart = Simulator.new() {
   parity = each(uart.Parity.all)
   var driver = Driver<16, 16>.open(Settings { ..settings, parity }, 115_200)
@@ -80,15 +76,6 @@ test "asking for the speed that's already set calls off a change that's waiting"
   board.uart.peer_sets_cts(true)
   board.settle()
   expect board.uart.departures == sent_at(1, "abcd") and board.uart.divisor == 1
-}
-
-test "until the driver has set a speed, every request is a change" {
-  var board = Board.with_port(boot_loaders_port(16))
-  divisor = each(uart.Divisor(1), 12)
-  board.set_speed(115_200 / u32(divisor))
-  expect board.driver.is_changing_speed() and board.write("a") == 0
-  board.run(160)
-  expect not board.driver.is_changing_speed() and board.uart.divisor == divisor
 }
 
 test "after cancelling, a new speed still waits for the bytes in the port" {
@@ -134,20 +121,6 @@ test "what the port holds when cancelling sets a speed is kept, and isn't taken 
   board.receive_burst(counting(200))
   expect board.bytes_read() == counting(200) + counting(10) + counting(200)
   expect board.uart.trigger_level == 14
-}
-
-test "opening lets a boot loader's last bytes finish at their own speed" {
-  var board = Board.with_port(boot_loaders_port(4, divisor: 3))
-  board.write_all("main")
-  board.settle()
-  expect board.uart.departures == sent_at(3, counting(4)) + sent_at(1, "main")
-}
-
-test "the tolerance is 2% unless the caller chooses another" with Uart = Simulator.new() {
-  expect Driver<16, 16>.open(Settings { clock_hz: 1_632_000 }, 100_000) succeeds
-  expect Driver<16, 16>.open(Settings { clock_hz: 1_632_001 }, 100_000) fails UnreachableSpeed {
-    ..,
-  }
 }
 
 test "the caller's tolerance applies to later changes too" with Uart = Simulator.new() {

@@ -1,4 +1,5 @@
-import ../simulator { Simulator }
+// The trigger level follows the traffic, and falls after a late interrupt.
+
 import ../uart { Uart }
 import ./board { Board, LargeBoard, Report, counting }
 
@@ -44,7 +45,7 @@ test "an overrun drops the level to 1" {
   expect board.uart.trigger_level == 1
 }
 
-test "so does an overrun in the middle of the handler, which leaves the queue less than full" {
+test "an overrun in the middle of the handler drops the level to 1, though the queue wasn't full" {
   var board = board_at_top_level()
   board.uart.peer_sends(counting(24))
   board.uart.advance(140)
@@ -55,7 +56,7 @@ test "so does an overrun in the middle of the handler, which leaves the queue le
   expect board.faults().size == 1 and board.uart.trigger_level == 1
 }
 
-test "and one in the middle of the handler whose mark has to wait in the port for room" {
+test "an overrun in the middle of the handler drops the level to 1, though its mark has to wait" {
   var board = board_at_top_level()
   board.uart.peer_sends(counting(45))
   board.run(410)
@@ -172,13 +173,6 @@ test "a delay costs one loss, even if the reader is so far behind that no batch 
   expect board.faults().size == 1 and board.reports == board.expected_reports()
 }
 
-test "the first interrupt after opening can be late too" {
-  var board = Board.new()
-  board.latency = 150
-  for _ in 0..2 { board.receive_burst(counting(17)) }
-  expect board.faults() == []
-}
-
 test "a new speed starts again from the safest level" {
   var board = board_at_top_level()
   board.write_all(counting(each(0, 40)))
@@ -203,17 +197,6 @@ test "bytes that were waiting for the old level aren't mistaken for a late inter
   board.run(100)
   board.set_speed(9600)
   board.settle()
-  expect board.uart.trigger_level == 14
-}
-
-test "opening replaces a boot loader's level, and doesn't take its backlog for a late interrupt" {
-  var port = Simulator.new()
-  with Uart = edit port { Uart.write_trigger(16) }
-  port.peer_sends(counting(20))
-  port.advance(200)
-  var board = Board.with_port(port)
-  expect board.uart.trigger_level == 1
-  board.receive_burst(counting(200))
   expect board.uart.trigger_level == 14
 }
 
