@@ -59,11 +59,52 @@ A fault is a `:parity_error(byte)`, a `:framing_error(byte)`, a `:line_break` or
 ## Giving up on a message
 `cancel_sending()` throws away every byte that the driver has accepted and hasn't yet given to the port, and returns how many that was. It can't fail, doesn't wait, and works with or without flow control.
 
+**Check the count when you write the next command,** since `write` accepts nothing while a speed change is waiting. This example keeps offering the rest until all of it has been accepted.
+
 ```stet
-accepted = driver.write(command)
-// Later, with no reply:
-dropped = driver.cancel_sending()
-_ = driver.write(fresh_command)
+import acme/serialport { Driver, Settings }
+import acme/serialport/simulator { Simulator }
+import acme/serialport/uart { Uart }
+
+fn main() {
+  var port = Simulator.new()
+  var driver = with Uart = edit port {
+    Driver<256, 256>.open(Settings { clock_hz: 1_843_200 }, 115_200)
+  }
+
+  with Uart = edit port {
+    accepted = driver.write("0123456789".repeat(10))
+    driver.set_speed(9600)
+
+    // Later, with no reply:
+    dropped = driver.cancel_sending()
+    Console.print("dropped {dropped} of {accepted}")
+  }
+
+  fresh_command = "new".bytes
+  var written = 0, is_done = false
+  while not is_done {
+    with Uart = edit port {
+      written += driver.write(fresh_command[written..])
+      is_done = written == fresh_command.size and driver.has_finished_sending()
+    }
+
+    // On a board, unmask the port's interrupt here, so that it can be served.
+    port.advance(1)
+    if port.is_interrupting() {
+      with Uart = edit port { driver.on_interrupt() }
+    }
+  }
+
+  Console.print("sent {port.departures.map(departure => departure.byte).utf8_lossy()}")
+}
+```
+
+It prints:
+
+```text
+dropped 84 of 100
+sent 0123456789012345new
 ```
 
 The last `dropped` bytes that were accepted are never sent, and all the others leave. So the peer gets the first `accepted - dropped` bytes of the command. If `dropped` is more than `accepted`, the cut is in an earlier write.
