@@ -41,7 +41,7 @@ test "four short bursts in a row lower the level to the longest of them" {
   expect tuner.level == 5
 }
 
-// The rules in NOTES.md, worked out from the whole history.
+// The rules in README.md's "The trigger level", worked out from the whole history.
 type Model {
   highest_level: Int,
   level: Int = 1,

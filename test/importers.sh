@@ -27,7 +27,7 @@ quietly stet add ../serialport acme/serialport
 
 # Releases and runs README.md's first example, with these buffer sizes.
 release_example() {
-  awk '/^```/ { fences++; next } fences == 1' "$project/README.md" |
+  awk '/^```stet/ { inside = 1; next } inside && /^```/ { exit } inside' "$project/README.md" |
     sed "s/Driver<256, 256>/Driver<$1>/" > src/main.stet
   grep -q "Driver<$1>" src/main.stet || fail "the example has no buffer sizes to change"
   quietly stet release
