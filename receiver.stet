@@ -42,6 +42,7 @@ pub fn Receiver.open(highest_level: Level, stop_mark: Size?, backlog: EntryCount
   receiver
 }
 
+// Finishes opening, when all that's waiting in the port is the backlog.
 pub fn Receiver.start_rts(edit self, has_speed: Bool) { @rts.start(has_speed, @backlog) }
 
 // The interrupts that the receiver is waiting for.
